@@ -1,4 +1,6 @@
 // Plain textbook formulas for the tests to compare with. They share no arithmetic with the program.
+import ./controller { Transfer }
+import ./response { Process }
 
 pub data Complex { re: F64, im: F64 = 0.0 }
 
@@ -19,3 +21,29 @@ pub fn Complex.length(self) -> F64 { @re.hypot(@im) }
 
 // A generated byte picks a value between `low` and `high`, on a logarithmic scale.
 pub fn spread(byte: u8, low: F64, high: F64) -> F64 { low * (high / low).pow(F64(byte) / 255.0) }
+
+// A generated controller and process, in sizes that make both stable and unstable loops common.
+pub data Drawn { bytes: [u8; 8], lag_count: u8, has_derivative: Bool, has_dead_time: Bool }
+
+pub fn Drawn.process(self) -> Process {
+  Process {
+    gain: spread(@bytes[0], 0.5, 4.0),
+    lags: List.filled_by(1 + Int(@lag_count) % 3, at => spread(@bytes[1 + at], 0.5, 50.0)),
+    dead_time: if @has_dead_time { spread(@bytes[4], 0.2, 5.0) } else { 0.0 },
+  }
+}
+
+pub fn Drawn.controller(self) -> Transfer {
+  p = spread(@bytes[5], 0.1, 10.0)
+  time = if @has_derivative { spread(@bytes[7], 0.1, 10.0) } else { 0.0 }
+  Transfer { p, i: p / spread(@bytes[6], 0.5, 100.0), d: p * time, filter: time / 10.0 }
+}
+
+pub fn open_loop(controller: Transfer, process: Process, omega: F64) -> Complex {
+  delay = process.dead_time * omega
+  var value = Complex { re: controller.p, im: controller.d * omega - controller.i / omega }.over(
+    Complex { re: 1.0, im: controller.filter * omega }
+  ).times(Complex { re: process.gain * delay.cos(), im: -process.gain * delay.sin() })
+  for lag in process.lags { value = value.over(Complex { re: 1.0, im: lag * omega }) }
+  value
+}
