@@ -1,4 +1,5 @@
 // Plain textbook formulas for the tests to compare with. They share no arithmetic with the program.
+import math
 import ./controller { Transfer }
 import ./response { Process }
 
@@ -46,4 +47,51 @@ pub fn open_loop(controller: Transfer, process: Process, omega: F64) -> Complex 
   ).times(Complex { re: process.gain * delay.cos(), im: -process.gain * delay.sin() })
   for lag in process.lags { value = value.over(Complex { re: 1.0, im: lag * omega }) }
   value
+}
+
+// The coefficients start with the constant one.
+fn times_lag(polynomial: [F64], lag: F64) -> List<F64> {
+  var product = copy polynomial
+  product.push(0.0)
+  for at, coefficient in polynomial { product[at + 1] += coefficient * lag }
+  product
+}
+
+// Counts unstable poles by Routh's table. It ignores the dead time.
+pub fn routh_count(controller: Transfer, process: Process) -> Int {
+  var polynomial: List<F64> = [0.0, 1.0, controller.filter]
+  for lag in process.lags { polynomial = times_lag(polynomial, lag) }
+  for at, term in [controller.i, controller.p, controller.d] {
+    polynomial[at] += process.gain * term
+  }
+
+  while polynomial.last() == 0.0 { _ = polynomial.pop() }
+
+  var row = polynomial.reversed(), sign_changes = 0
+  while row.size > 1 {
+    ratio = row[0] / row[1]
+    if ratio < 0.0 { sign_changes += 1 }
+    for at in 2..row.size - 1 by 2 { row[at] -= ratio * row[at + 1] }
+    row.remove(0)
+  }
+
+  sign_changes
+}
+
+// Frequencies that cover all that matters of a drawn loop.
+fn frequency(at: Int) -> F64 { 1e-5 * 10.0.pow(F64(at) / 2000.0) }
+
+const frequency_count = 17_000
+
+// Counts unstable poles by adding up the angle of 1 + L over many samples.
+pub fn sampled_count(controller: Transfer, process: Process) -> F64 {
+  var angle = 0.0, before = Complex { re: 1.0 }
+  for at in 0..frequency_count {
+    here = open_loop(controller, process, frequency(at)).plus(Complex { re: 1.0 })
+    change = here.over(before)
+    angle += change.im.atan2(change.re)
+    before = here
+  }
+
+  (-angle / math.pi).round()
 }
