@@ -95,3 +95,30 @@ pub fn sampled_count(controller: Transfer, process: Process) -> F64 {
 
   (-angle / math.pi).round()
 }
+
+pub data Figures { gain_margin: F64, phase_margin: F64, sensitivity: F64 }
+
+// Reads a stable loop's margins off many samples, with straight lines between them.
+pub fn sampled_margins(controller: Transfer, process: Process) -> Figures {
+  var found = Figures { gain_margin: F64.infinity(), phase_margin: 180.0, sensitivity: 1.0 }
+  var before = open_loop(controller, process, frequency(0))
+  for at in 1..frequency_count {
+    here = open_loop(controller, process, frequency(at))
+    found.sensitivity = max(found.sensitivity, 1.0 / here.plus(Complex { re: 1.0 }).length())
+    if (before.im < 0.0) != (here.im < 0.0) and here.re < 0.0 {
+      gain = -(before.re + (here.re - before.re) * before.im / (before.im - here.im))
+      found.gain_margin = min(found.gain_margin, max(gain.abs(), 1.0 / gain.abs()))
+    }
+
+    if (before.length() < 1.0) != (here.length() < 1.0) {
+      share = (before.length() - 1.0) / (before.length() - here.length())
+      re = before.re + (here.re - before.re) * share
+      im = before.im + (here.im - before.im) * share
+      found.phase_margin = min(found.phase_margin, im.atan2(-re).abs().to_degrees())
+    }
+
+    before = here
+  }
+
+  found
+}
