@@ -1,0 +1,25 @@
+// All that a technician says about one control loop of a machine.
+import ./controller { Controller, Transfer }
+import ./margins { Required }
+import ./number { Mark }
+import ./response { Loop, Process }
+
+pub data Condition { name: Text, process: Process }
+
+pub data Machine {
+  controller: Controller,
+  margins: List<Required>,
+  max_noise_gain: F64,
+  conditions: List<Condition>,
+  mark: Mark = :point,  // How the technician writes decimals.
+} where not margins.is_empty(), not conditions.is_empty()
+
+pub fn Condition.under(self, controller: Transfer) -> Loop {
+  Loop { controller, process: @process }
+}
+
+// The tolerance only lets a gain that's exactly at the limit, such as 2.2 x 11 at 24.2, survive the
+// rounding of floats.
+pub fn Machine.allows_noise_of(self, controller: Transfer) -> Bool {
+  controller.noise_gain() <= @max_noise_gain * (1.0 + 1e-12)
+}
