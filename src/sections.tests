@@ -1,0 +1,39 @@
+test "titles, fields and comments" {
+  text =
+    "\u{feff}# oven\r\n[ condition  Rolle #2 ] # wide\r\n\r\n dead  time = 3 s # measured\r\n[b]"
+  expect parse(text) == [
+    Section {
+      line: 2,
+      title: "condition Rolle #2",
+      fields: [Field { line: 4, key: "dead time", value: "3 s" }],
+    },
+    Section { line: 5, title: "b" },
+  ]
+}
+
+test "umlauts are read from UTF-8 or Latin-1" {
+  expect parse("[dünn]")[0].title == "dünn"
+  expect parse(['[', 'd', 0xfc, 'n', 'n', ']'])[0].title == "dünn"
+}
+
+test "no line is skipped" {
+  (text, line, message) = each(
+    ("gain = 1", 1, "gain: comes before the first [title]"),
+    ("[a]\ngain 1", 2, "expected `key = value` or a [title]"),
+    ("[a", 1, "expected a [title] on a line of its own"),
+    ("[a] gain = 1", 1, "expected a [title] on a line of its own"),
+    ("[a]\ngain = 1\nGain = 2", 3, "Gain: already given on line 2"),
+  )
+
+  expect parse(text) fails Mistake { line, message }
+}
+
+test "keys are found in any case, and unknown or missing ones are named" {
+  section = parse("[a]\nGAIN = 1\nlag = 2")[0]
+  expect section.need("gain").value == "1"
+  expect section.need("lags") fails Mistake { line: 1, message: "[a] needs a line for lags" }
+  expect section.allow_only(["gain", "lags"]) fails Mistake {
+    line: 3,
+    message: "lag: unknown in [a], which takes gain, lags",
+  }
+}
