@@ -13,7 +13,7 @@ pub table Mark | symbol: Str {
 
 pub table Problem | message: Str {
   not_a_number    | "isn't a number"
-  ambiguous       | "could have a thousands separator: leave the point out, or write a decimal comma"
+  ambiguous       | "could mean thousands: leave the point out, or add a 0 if it marks decimals"
   too_precise     | "has more than six decimal places"
   too_large       | "is beyond a billion"
 }

@@ -1,0 +1,125 @@
+// Reads a machine's file. README.md describes the format.
+import ./controller_section
+import ./machine { Condition, Machine }
+import ./margins { Margin, Required }
+import ./number { Mark }
+import ./quantities
+import ./response { Process }
+import ./sections { Field, Mistake, Section }
+
+fn read_margin(field: Field, margin: Margin) -> Required {
+  value = quantities.above(field, if margin is :phase { 0 } else { 1 })
+  if margin is :phase and value >= 180.0 { fail field.mistake("has to be below 180") }
+  Required { margin, value }
+}
+
+fn read_margins(section: Section) -> List<Required> {
+  var found = List<Required>()
+  for margin in Margin.all {
+    if section.find(margin.label) is some(field) { found.push(read_margin(field, margin)) }
+  }
+
+  // With only a gain or a phase margin, the search would use up all of the other.
+  if found.size < 2 and not found.any(required => required.margin is :sensitivity) {
+    fail section.mistake("needs a peak sensitivity, or both a gain margin and a phase margin")
+  }
+
+  found
+}
+
+// Each lag has its unit, so a comma after a unit can't be a decimal one.
+fn read_lags(field: Field) -> List<F64> {
+  if field.value == "none" { return [] }
+  words = field.value.words().list()
+  if words.is_empty() {
+    fail field.mistake("expected times such as `4 min, 30 s`, or `none`")
+  }
+
+  words.chunks(2).map(lag => quantities.seconds(field, lag.join(" ").trim_suffix(",")))
+}
+
+fn read_process(section: Section) -> Process {
+  section.allow_only(["gain", "lags", "dead time"])
+  gain_field = section.need("gain")
+  gain = quantities.exact(gain_field, gain_field.value)
+  if gain == 0 { fail gain_field.mistake("can't be 0") }
+
+  lags = read_lags(section.need("lags"))
+  dead_field = section.need("dead time")
+  dead_time = quantities.seconds(dead_field, dead_field.value)
+  if dead_time == 0.0 and lags.all(lag => lag == 0.0) {
+    fail section.mistake("needs a lag or a dead time above 0")
+  }
+
+  Process { gain: F64(gain), lags, dead_time }
+}
+
+fn read_conditions(all: [Section]) -> List<Condition> {
+  var conditions = List<Condition>()
+  for section in all {
+    name = section.title.strip_prefix("condition ") else continue
+    process = read_process(section)
+    if conditions.first() is some(first) and (first.process.gain < 0.0) != (process.gain < 0.0) {
+      fail section.mistake(
+        "has a gain of the opposite sign to {first.name}, so no settings suit both"
+      )
+    }
+
+    conditions.push(Condition { name, process })
+  }
+
+  if conditions.is_empty() {
+    fail Mistake { line: none, message: "there's no [condition NAME]" }
+  }
+
+  conditions
+}
+
+fn check_titles(all: [Section]) {
+  var seen = Set<Text>()
+  for section in all {
+    title = section.title
+    if title != "controller" and title != "requirements" and not title.starts_with("condition ") {
+      fail section.mistake("should be [controller], [requirements] or [condition NAME]")
+    }
+
+    if seen.has(title) { fail section.mistake("is given twice") }
+    seen.add(title)
+  }
+}
+
+fn need_section(all: [Section], title: Str) -> read Section {
+  all.first_where(section => section.title == title)
+    else fail Mistake { line: none, message: "there's no [{title}]" }
+}
+
+fn uses_mark(field: Field, mark: Mark) -> Bool {
+  field.value.words().any(word => word.trim_suffix(",").contains(mark.symbol))
+}
+
+// A file with both marks is refused, since one of them may be meant to separate thousands.
+fn read_mark(all: [Section]) -> Mark {
+  fields = all.flat_map(section => section.fields)
+  comma = fields.first_where(field => uses_mark(field, :comma)) else return :point
+  if fields.first_where(field => uses_mark(field, :point)) is some(point) {
+    fail point.mistake("has a decimal point, but line {comma.line} has a decimal comma")
+  }
+
+  :comma
+}
+
+pub fn parse(bytes: [u8]) -> Machine {
+  all = sections.parse(bytes)
+  check_titles(all)
+  controller = controller_section.read_controller(need_section(all, "controller"))
+
+  requirements = need_section(all, "requirements")
+  requirements.allow_only(Margin.all.map(margin => margin.label) + ["noise gain"])
+  Machine {
+    controller,
+    margins: read_margins(requirements),
+    max_noise_gain: quantities.above(requirements.need("noise gain"), 0),
+    conditions: read_conditions(all),
+    mark: read_mark(all),
+  }
+}

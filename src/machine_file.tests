@@ -1,0 +1,75 @@
+import ./samples { condition }
+
+const oven: Str = embed "../examples/oven.txt"
+const tension: Str = embed "../examples/tension.txt"
+
+test "a whole file" {
+  machine = parse(oven)
+  expect machine.margins == [
+    Required { margin: :gain, value: 2.0 },
+    Required { margin: :phase, value: 45.0 },
+    Required { margin: :sensitivity, value: 1.6 },
+  ]
+  expect machine.max_noise_gain == 30.0
+  expect machine.conditions == [
+    condition("Folie dünn", 2.4, [180.0, 25.0], 20.0),
+    condition("Papier", 1.8, [300.0, 30.0], 25.0),
+    condition("Karton schwer", 1.2, [540.0, 45.0, 10.0], 40.0),
+  ]
+  expect machine.mark == :comma
+  expect parse(tension).mark == :point
+}
+
+// What's said about the oven's file after this edit.
+fn after_edit(before: Str, after: Str) -> Text {
+  _ = parse(oven.replace(before, after)) catch mistake {
+    return if mistake.line is some(line) { "{line}: {mistake.message}" } else { mistake.message }
+  }
+
+  "accepted"
+}
+
+test after_edit {
+  "3 min, 25 s", "none"         => "accepted"
+  "time = 20 s", "time = 0 s"   => "accepted"
+  "3 min, 25 s", "180, 25"      => "19: lags: \"180,\" isn't a number"
+  "3 min, 25 s", "180,25"       => "19: lags: expected a time with its unit, such as 30 s"
+  "3 min, 25 s", ""             => "19: lags: expected times such as `4 min, 30 s`, or `none`"
+  "time = 20 s", "time = -20 s" => "20: dead time: a time can't be negative"
+  "dead time = 20 s", ""        => "17: [condition Folie dünn] needs a line for dead time"
+  "2,4", "0"                    => "18: gain: can't be 0"
+  "2,4", "2.4"                  => "18: gain: has a decimal point, but line 5 has a decimal comma"
+  "margin = 2", "margin = 1"    => "12: gain margin: has to be above 1"
+  "margin = 45", "margin = 180" => "13: phase margin: has to be below 180"
+  "1,6", "0,9"                  => "14: peak sensitivity: has to be above 1"
+  "noise gain = 30", ""         => "11: [requirements] needs a line for noise gain"
+  "Papier", "Folie  dünn"       => "22: [condition Folie dünn] is given twice"
+}
+
+test "a misspelled key or title doesn't drop a margin or a condition" {
+  expect after_edit("phase margin", "phase margn").starts_with("13: phase margn: unknown in")
+  expect after_edit("condition Papier", "conditon Papier")
+    == "22: [conditon Papier] should be [controller], [requirements] or [condition NAME]"
+}
+
+test "a gain or a phase margin isn't enough by itself" {
+  expect after_edit("peak sensitivity = 1,6", "") == "accepted"
+  expect after_edit("gain margin = 2\nphase margin = 45", "") == "accepted"
+  expect after_edit("phase margin = 45\npeak sensitivity = 1,6", "")
+    == "11: [requirements] needs a peak sensitivity, or both a gain margin and a phase margin"
+}
+
+test "a process that can't be controlled is refused" {
+  expect after_edit("1,8", "-1,8")
+    == "22: [condition Papier] has a gain of the opposite sign to Folie dünn, so no settings suit both"
+  expect after_edit("3 min, 25 s\ndead time = 20", "0 s\ndead time = 0")
+    == "17: [condition Folie dünn] needs a lag or a dead time above 0"
+}
+
+test "a missing section is named" {
+  expect parse("") fails Mistake { line: none, message: "there's no [controller]" }
+  expect parse(oven.cut_text("[condition").0) fails Mistake {
+    line: none,
+    message: "there's no [condition NAME]",
+  }
+}
