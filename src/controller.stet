@@ -55,6 +55,20 @@ fn Entry.term(self, value: Number) -> F64 {
   }
 }
 
+pub fn Entry.with_unit(self, text: Str) -> Text {
+  if @unit.is_empty() { text } else { "{text} {@unit}" }
+}
+
+// The proportional and integral settings, and the derivative if there is one.
+pub fn Controller.entries(self) -> List<Entry> {
+  var all: List<Entry> = [@proportional, @integral]
+  if @derivative is some(derivative) { all.push(derivative.entry) }
+  all
+}
+
+// In the order of a controller's entries.
+pub fn Settings.values(self) -> [Number; 3] { [@proportional, @integral, @derivative] }
+
 pub fn Controller.can_enter(self, settings: Settings) -> Bool {
   has_derivative = match @derivative {
     some(derivative) => derivative.entry.dial.allows(settings.derivative)

@@ -1,0 +1,110 @@
+// What the technician reads.
+import printf
+import unicode
+import ./controller { Settings, Transfer }
+import ./machine { Condition, Machine }
+import ./margins { Margin }
+import ./number { Mark }
+import ./nyquist
+import ./verdict { Approved, Fault }
+
+fn as_given(value: F64, mark: Mark) -> Text { value.without_exponent().replace(".", mark.symbol) }
+
+fn rounded(value: F64, places: Size, mark: Mark) -> Text {
+  value.to_fixed(places).replace(".", mark.symbol)
+}
+
+fn name_of(condition: Condition) -> Text { printf.replace_control_chars(condition.name) }
+
+fn settings_lines(machine: Machine, settings: Settings) -> Text {
+  var lines = ""
+  for at, entry in machine.controller.entries() {
+    value = entry.dial.show(settings.values()[at], machine.mark)
+    lines.add("  {entry.symbol.label} = {entry.with_unit(value)}\n")
+  }
+
+  lines
+}
+
+// Every condition's gain has the same sign.
+fn action_line(machine: Machine) -> Text {
+  change = if machine.conditions[0].process.gain > 0.0 { "fall" } else { "rise" }
+  "  The form is {machine.controller.form.name}, and the output must {change} as the measurement rises.\n"
+}
+
+fn required_cell(machine: Machine, margin: Margin) -> Text {
+  required = machine.margins.first_where(each => each.margin == margin) else return "-"
+  relation = if margin is :sensitivity { "<=" } else { ">=" }
+  "{relation} {as_given(required.value, machine.mark)}{margin.unit}"
+}
+
+fn measured_cell(margin: Margin, measured: F64?, mark: Mark) -> Text {
+  value = measured else return "-"
+  is_off_scale = margin is :gain and value == margin.best
+  "{if is_off_scale { "> " } else { "" }}{rounded(value, margin.places, mark)}{margin.unit}"
+}
+
+fn margins_table(machine: Machine, transfer: Transfer) -> Text {
+  var heading: List<Text> = ["condition", "loop"], required: List<Text> = ["(required)", "stable"]
+  for margin in Margin.all {
+    heading.push(margin.label)
+    required.push(required_cell(machine, margin))
+  }
+
+  var rows: List<List<Text>> = [heading, required]
+  for condition in machine.conditions {
+    circuit = condition.under(transfer)
+    stability = match nyquist.stability(circuit) {
+      :stable => "stable"
+      :unstable(_) => "unstable"
+      :inconclusive => "inconclusive"
+    }
+
+    var row: List<Text> = [condition.name, stability]
+    for margin in Margin.all {
+      row.push(measured_cell(margin, margins.measure(circuit, margin), machine.mark))
+    }
+
+    rows.push(row)
+  }
+
+  unicode.format_table(rows, [:left, :left, :right, :right, :right])
+}
+
+fn noise_line(machine: Machine, transfer: Transfer) -> Text {
+  gain = transfer.noise_gain()
+  shown = rounded(gain, if gain < 1.0 { 4 } else { 2 }, machine.mark)
+  relation = if machine.allows_noise_of(transfer) { "within" } else { "above" }
+  "The noise gain is {shown}, {relation} the limit of {as_given(machine.max_noise_gain, machine.mark)}.\n"
+}
+
+fn describe(fault: Fault) -> Text {
+  match fault {
+    :unstable(poles) => "is unstable, with {poles} poles in the right half-plane"
+    :inconclusive => "has an inconclusive stability count, which counts as a failure"
+    :short_of(missed) => "fails on {missed.map(required => required.margin.label).join(", ")}"
+  }
+}
+
+fn evaluation(machine: Machine, settings: Settings) -> Text {
+  transfer = machine.controller.transfer(settings)
+  var text = "{margins_table(machine, transfer)}\n{noise_line(machine, transfer)}"
+  for condition in machine.conditions {
+    if verdict.fault(condition.under(transfer), machine.margins) is some(fault) {
+      text.add("{name_of(condition)} {describe(fault)}.\n")
+    }
+  }
+
+  text
+}
+
+fn approval(heading: Str, approved: Approved) -> Text {
+  (machine, settings) = (approved.machine, approved.settings)
+  "{heading}\n{settings_lines(machine, settings)}{action_line(machine)}\n{evaluation(machine, settings)}"
+}
+
+pub fn passed(approved: Approved) -> Text { approval("These settings pass:", approved) }
+
+pub fn failed(machine: Machine, settings: Settings) -> Text {
+  "These settings FAIL:\n{settings_lines(machine, settings)}\n{evaluation(machine, settings)}"
+}
