@@ -55,6 +55,10 @@ fn Entry.term(self, value: Number) -> F64 {
   }
 }
 
+pub fn Entry.weakest(self) -> Number {
+  if @symbol.is_inverse { @dial.highest } else { @dial.lowest }
+}
+
 pub fn Entry.with_unit(self, text: Str) -> Text {
   if @unit.is_empty() { text } else { "{text} {@unit}" }
 }
@@ -78,6 +82,14 @@ pub fn Controller.can_enter(self, settings: Settings) -> Bool {
   @proportional.dial.allows(settings.proportional)
     and @integral.dial.allows(settings.integral)
     and has_derivative
+}
+
+pub fn Controller.weakest(self) -> Settings {
+  Settings {
+    proportional: @proportional.weakest(),
+    integral: @integral.weakest(),
+    derivative: if @derivative is some(derivative) { derivative.entry.weakest() } else { 0 },
+  }
 }
 
 pub fn Controller.terms(self, settings: Settings) -> Terms {

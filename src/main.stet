@@ -5,6 +5,7 @@ import system
 import ./machine { Machine }
 import ./machine_file
 import ./report
+import ./search
 import ./sections { Mistake }
 import ./typed_settings { Refusal }
 import ./verdict
@@ -13,6 +14,7 @@ import ./verdict
 data Options { command: Command }
 
 type Command =
+  | tune(file: cli.FileOrDash)  // find the settings with the strongest integral action
   | check(file: cli.FileOrDash, settings: List<Text>)  // evaluate the P, I and D that you give
 
 Options is cli.Cli { command as "COMMAND" }
@@ -22,6 +24,13 @@ data Answer { text: Text, has_passed: Bool }
 fn read_machine(file: cli.FileOrDash) -> Machine {
   input = io.reader_or_stdin(file.path())
   machine_file.parse(input.read_all())
+}
+
+fn tune(machine: Machine) -> Answer {
+  match search.strongest(machine) {
+    some(approved) => Answer { text: report.recommended(approved), has_passed: true }
+    none => Answer { text: report.nothing_found(machine), has_passed: false }
+  }
 }
 
 fn check(machine: Machine, words: [Text]) -> Answer {
@@ -34,6 +43,7 @@ fn check(machine: Machine, words: [Text]) -> Answer {
 
 fn run(command: Command) -> Answer {
   match command {
+    :tune(file) => tune(read_machine(file))
     :check(file, settings) => check(read_machine(file), settings)
   }
 }

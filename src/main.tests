@@ -82,3 +82,28 @@ test "a file that's missing or wrong" with scenarios {
       == refusal("line 18: gain: can't be 0")
   })
 }
+
+// The numbers on a report's lines such as "  Tn = 224 s".
+fn printed_settings(text: Str) -> Text {
+  text.lines().filter_map(line => line.cut_text(" = ").1?.cut(' ').0).join(" ")
+}
+
+test "the settings that tune prints pass check, with the same figures" with scenarios {
+  file = each("oven", "tension")
+  with_tool(() => {
+    tuned = run_command("tune {file}")
+    expect tuned.exit_code == 0
+    expect run_command("check {file} {printed_settings(tuned.stdout)}") == CommandResult {
+      stdout: tuned.stdout.replace("Recommended settings", "These settings pass"),
+    }
+  })
+}
+
+test "if nothing passes, tune prints no settings, and says which condition fails" with scenarios {
+  with_tool(() => {
+    ran = run_command("tune -", input: tension.replace("gain = 18", "gain = 18000000"))
+    expect ran.exit_code == 1 and ran.stdout.starts_with("No settings were found that pass.")
+    expect printed_settings(ran.stdout) == ""
+    expect ran.stdout.contains("aluminium foil is unstable")
+  })
+}

@@ -108,3 +108,11 @@ pub fn passed(approved: Approved) -> Text { approval("These settings pass:", app
 pub fn failed(machine: Machine, settings: Settings) -> Text {
   "These settings FAIL:\n{settings_lines(machine, settings)}\n{evaluation(machine, settings)}"
 }
+
+pub fn recommended(approved: Approved) -> Text { approval("Recommended settings:", approved) }
+
+// It shows no settings, so that none can be copied by mistake.
+pub fn nothing_found(machine: Machine) -> Text {
+  "No settings were found that pass. This is how even the controller's weakest settings do:\n\n"
+    + evaluation(machine, machine.controller.weakest())
+}

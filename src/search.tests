@@ -1,0 +1,164 @@
+import random
+import ./controller { Controller, Derivative, Form }
+import ./machine { Condition }
+import ./margins { Required }
+import ./model { Drawn, sampled_count, sampled_margins, spread }
+import ./number { Number }
+import ./samples { condition, entry, pi_machine }
+
+// A generated machine, whose second condition is the first with another gain and dead time.
+data DrawnMachine {
+  drawn: Drawn,
+  changes: [u8; 2],
+  noise: u8,
+  form: Form,
+  is_band: Bool,
+  has_fixed_filter: Bool,
+  margins: MarginSet,
+}
+
+type MarginSet = all_three | sensitivity | gain_and_phase
+
+// Each dial has this many steps.
+fn DrawnMachine.with_steps(self, steps: Int) -> Machine {
+  first = @drawn.process()
+  gain = first.gain * spread(@changes[0], 0.5, 2.0)
+  dead_time = first.dead_time * spread(@changes[1], 0.5, 2.0)
+  var machine = pi_machine([
+    Condition { name: "first", process: first },
+    condition("second", gain, first.lags, dead_time),
+  ])
+
+  machine.max_noise_gain = spread(@noise, 2.0, 100.0)
+  match @margins {
+    :all_three => {}
+    :sensitivity => machine.margins = [Required { margin: :sensitivity, value: 1.4 }]
+    :gain_and_phase => machine.margins.truncate(2)
+  }
+
+  is_parallel = @form is :parallel
+  derivative = Derivative {
+    entry: stepped(if is_parallel { :kd } else { :tv }, 0, 12, steps),
+    filter: if @has_fixed_filter { :seconds(0.5) } else { :ratio(8.0) },
+  }
+
+  machine.controller = Controller {
+    form: @form,
+    proportional: if @is_band { stepped(:xp, 1, 600, steps) } else { stepped(:kp, 1, 3, steps) },
+    integral: if is_parallel { stepped(:ki, 1, 0.3, steps) } else { stepped(:tn, 1, 60, steps) },
+    derivative: if @drawn.has_derivative { derivative } else { none },
+    span: none,
+  }
+
+  machine
+}
+
+fn stepped(symbol: controller.Symbol, first: Int, highest: Number, steps: Int) -> controller.Entry {
+  step = highest.div(steps, :down)
+  entry(symbol, step * first, highest, step)
+}
+
+fn values_of(dial: Dial) -> List<Value> {
+  List.filled_by(dial.last_position() + 1, at => dial.value_at(at))
+}
+
+fn derivative_dial(machine: Machine) -> Dial {
+  if machine.controller.derivative is some(derivative) {
+    derivative.entry.dial
+  } else {
+    entry(:tv, 0, 0, 1).dial
+  }
+}
+
+fn strength_found(machine: Machine) -> F64 {
+  approved = strongest(machine) else return 0.0
+  machine.controller.transfer(approved.settings).i
+}
+
+fn passes_above(machine: Machine, settings: Settings, strength: F64) -> Bool {
+  machine.controller.transfer(settings).i > strength
+    and verdict.approve(machine, settings) is not none
+}
+
+test "on short dials, trying every setting finds nothing stronger" (drawn: DrawnMachine) {
+  set_time_limit(120s)
+  machine = drawn.with_steps(12)
+  bar = strength_found(machine) * 1.0002
+  for proportional in values_of(machine.controller.proportional.dial) {
+    for integral in values_of(machine.controller.integral.dial) {
+      for derivative in values_of(derivative_dial(machine)) {
+        expect not passes_above(machine, Settings { proportional, integral, derivative }, bar)
+      }
+    }
+  }
+}
+
+fn jiggled(dial: Dial, value: Number, width: F64, edit rng: random.Rng) -> Value {
+  wanted = (F64(value) + F64(dial.step)) * (width * (2.0 * rng.float() - 1.0)).exp()
+  dial.value_at(
+    ((wanted - F64(dial.lowest)) / F64(dial.step) - 0.5).to_int_clamped(0, dial.last_position())
+  )
+}
+
+// A second search of another kind, which goes on from the answer by random jumps of all sizes.
+fn strength_by_chance(machine: Machine, start: Settings, tries: Size) -> F64 {
+  var best = start, rng = random.new(1)
+  for _ in 0..tries {
+    width = 4.0 * 0.001.pow(rng.float())
+    settings = Settings {
+      proportional: jiggled(
+        machine.controller.proportional.dial,
+        best.proportional,
+        width,
+        edit rng,
+      ),
+      integral: jiggled(machine.controller.integral.dial, best.integral, width, edit rng),
+      derivative: jiggled(derivative_dial(machine), best.derivative, width, edit rng),
+    }
+
+    if passes_above(machine, settings, machine.controller.transfer(best).i) { best = settings }
+  }
+
+  machine.controller.transfer(best).i
+}
+
+test "on long dials, the answer is safe by the model and can't be beaten by 1%" (
+  drawn: DrawnMachine,
+) {
+  set_time_limit(120s)
+  machine = drawn.with_steps(3000)
+  approved = strongest(machine) else {
+    expect verdict.approve(machine, machine.controller.weakest()) is none
+    return
+  }
+
+  transfer = machine.controller.transfer(approved.settings)
+  expect strength_by_chance(machine, approved.settings, 3000) < transfer.i * 1.01
+
+  for each in machine.conditions {
+    expect sampled_count(transfer, each.process) == 0.0
+    figures = sampled_margins(transfer, each.process)
+    for required in machine.margins {
+      // The tolerances are for the model's straight lines between samples.
+      expect match required.margin {
+        :gain => figures.gain_margin > required.value - 0.0001
+        :phase => figures.phase_margin > required.value - 0.001
+        :sensitivity => figures.sensitivity <= required.value
+      }
+    }
+  }
+}
+
+test "the published optimum for three equal lags" {
+  // Åström, Panagopoulos and Hägglund (1998) give Kp 0.633 and Tn 1.95 for a sensitivity of 1.4.
+  var machine = pi_machine([condition("a", 1.0, [1.0, 1.0, 1.0], 0.0)])
+  machine.margins = [Required { margin: :sensitivity, value: 1.4 }]
+  machine.controller.proportional = entry(:kp, 0.001, 100, 0.001)
+  machine.controller.integral = entry(:tn, 0.001, 100, 0.001)
+  expect strength_found(machine).is_near(0.633 / 1.95, 0.001)
+}
+
+test "nothing is recommended if even the weakest settings are too strong" {
+  machine = pi_machine([condition("a", 1.0, [10.0], 1.0), condition("b", 500.0, [10.0], 1.0)])
+  expect strongest(machine) is none
+}
