@@ -107,3 +107,31 @@ test "if nothing passes, tune prints no settings, and says which condition fails
     expect ran.stdout.contains("aluminium foil is unstable")
   })
 }
+
+test "tune prints the settings, the margins and the limiting condition" with scenarios {
+  expected = """
+    Recommended settings:
+      Xp = 13,1 %
+      Tn = 224 s
+      Tv = 20 s
+      The form is ideal, and the output must fall as the measurement rises.
+
+    condition      loop    gain margin  phase margin  peak sensitivity
+    (required)     stable         >= 2        >= 45°            <= 1,6
+    Folie dünn     stable         3,11         62,1°              1,60
+    Papier         stable         5,85         62,7°              1,33
+    Karton schwer  stable         7,17         45,0°              1,50
+
+    The noise gain is 17,18, within the limit of 30.
+
+    Limiting condition: Karton schwer
+      With 0,1 % more integral action, it fails on phase margin.
+      With Xp one step lower, Folie dünn fails on peak sensitivity.
+      With Tn one step lower, Karton schwer fails on phase margin.
+      With Tv one step higher, Folie dünn fails on peak sensitivity.
+
+    """
+  with_tool(() => {
+    expect run_command("tune oven") == CommandResult { stdout: expected }
+  })
+}

@@ -2,6 +2,7 @@
 import printf
 import unicode
 import ./controller { Settings, Transfer }
+import ./limits
 import ./machine { Condition, Machine }
 import ./margins { Margin }
 import ./number { Mark }
@@ -98,9 +99,31 @@ fn evaluation(machine: Machine, settings: Settings) -> Text {
   text
 }
 
+fn limit_lines(approved: Approved) -> Text {
+  machine = approved.machine
+  limit = limits.limiting_condition(approved)
+  percent = rounded((limit.growth * 1000.0).ceil() / 10.0, 1, machine.mark)
+  var lines = "Limiting condition: {name_of(limit.failure.condition)}\n"
+  lines.add("  With {percent} % more integral action, it {describe(limit.failure.fault)}.\n")
+  for position, entry in machine.controller.entries() {
+    obstacle = limits.obstacle(approved, position) else continue
+    reason = match obstacle {
+      :end_of_range => "it's out of range"
+      :noise => "the noise gain is above its limit"
+      :failure(failure) => "{name_of(failure.condition)} {describe(failure.fault)}"
+    }
+
+    change = if entry.symbol.is_inverse { "lower" } else { "higher" }
+    lines.add("  With {entry.symbol.label} one step {change}, {reason}.\n")
+  }
+
+  lines
+}
+
 fn approval(heading: Str, approved: Approved) -> Text {
   (machine, settings) = (approved.machine, approved.settings)
-  "{heading}\n{settings_lines(machine, settings)}{action_line(machine)}\n{evaluation(machine, settings)}"
+  "{heading}\n{settings_lines(machine, settings)}{action_line(machine)}\n"
+    + "{evaluation(machine, settings)}\n{limit_lines(approved)}"
 }
 
 pub fn passed(approved: Approved) -> Text { approval("These settings pass:", approved) }

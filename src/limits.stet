@@ -1,0 +1,60 @@
+// Finds what keeps approved settings from being stronger.
+import ./controller { Settings, Terms, Transfer }
+import ./machine { Condition, Machine }
+import ./verdict { Approved, Fault }
+
+pub data Failure { condition: read Condition, fault: Fault }
+
+// The condition that fails first as the integral action grows, here by the share `growth`.
+pub data Limit { failure: Failure, growth: F64 }
+
+pub type Obstacle = end_of_range | noise | failure(Failure)
+
+fn first_failure(machine: Machine, transfer: Transfer) -> Failure? {
+  for condition in machine.conditions {
+    if verdict.fault(condition.under(transfer), machine.margins) is some(fault) {
+      return Failure { condition, fault }
+    }
+  }
+
+  none
+}
+
+fn limit_at(approved: Approved, growth: F64) -> Limit? {
+  controller = approved.machine.controller
+  terms = controller.terms(approved.settings)
+  transfer = controller.transfer_of(Terms { ..terms, rate: terms.rate * (1.0 + growth) })
+  Limit { failure: try first_failure(approved.machine, transfer), growth }
+}
+
+// This ignores the entry steps, since one coarse step could make several conditions fail at once.
+pub fn limiting_condition(approved: Approved) -> Limit {
+  // Enough integral action uses up any phase margin or sensitivity, so this ends.
+  var kept = 0.0, missed = 1e-4
+  while limit_at(approved, missed) is none {
+    kept = missed
+    missed *= 2.0
+  }
+
+  for _ in 0..12 {
+    middle = (kept + missed) / 2.0
+    if limit_at(approved, middle) is none { kept = middle } else { missed = middle }
+  }
+
+  limit_at(approved, missed) else panic("a condition has just failed at this growth")
+}
+
+// What rules out making the setting at this position among the controller's entries one step
+// stronger.
+pub fn obstacle(approved: Approved, position: Size) -> Obstacle? {
+  machine = approved.machine
+  entry = machine.controller.entries()[position]
+  var values = approved.settings.values()
+  values[position] += if entry.symbol.is_inverse { -entry.dial.step } else { entry.dial.step }
+  if not entry.dial.allows(values[position]) { return :end_of_range }
+
+  stronger = Settings { proportional: values[0], integral: values[1], derivative: values[2] }
+  transfer = machine.controller.transfer(stronger)
+  if not machine.allows_noise_of(transfer) { return :noise }
+  :failure(try first_failure(machine, transfer))
+}

@@ -1,0 +1,40 @@
+import ./margins { Required }
+import ./samples { condition, entry, pi_machine }
+
+fn approved(machine: Machine, settings: Settings) -> Approved {
+  verdict.approve(machine, settings) else panic("the test's settings pass")
+}
+
+test "the limiting condition is the one that fails first, wherever it's listed" {
+  // The quick one is nearer its sensitivity, but it's the slow one that more integral action hurts.
+  var conditions = List.filled(3, condition("quick", 1.0, [10.0], 1.0))
+  conditions[each(0..3)] = condition("slow", 1.0, [50.0], 1.0)
+  machine = pi_machine(conditions)
+  limit = limiting_condition(approved(machine, Settings { proportional: 4, integral: 14 }))
+  expect limit.failure.condition.name == "slow"
+  expect limit.failure.fault == :short_of([machine.margins[1]])
+}
+
+test "the growth is where the margin runs out" {
+  // With Kp 1, the loop (s + i) / s (s + 1) crosses over at sqrt(i), with a phase margin of twice
+  // atan(1 / sqrt(i)). That's 60 degrees when i is 3.
+  var machine = pi_machine([condition("a", 1.0, [1.0], 0.0)])
+  machine.margins = [
+    Required { margin: :gain, value: 2.0 },
+    Required { margin: :phase, value: 60.0 },
+  ]
+  limit = limiting_condition(approved(machine, Settings { proportional: 1, integral: 1 }))
+  expect limit.growth.is_near(2.0, 0.001)
+}
+
+test "what stops each setting" {
+  var machine = pi_machine([condition("a", 1.0, [10.0], 1.0)])
+  usual = Settings { proportional: 5, integral: 9 }  // Its sensitivity is 1.598, and the limit 1.6.
+  expect obstacle(approved(machine, usual), each(0, 1)) is some(:failure(_))
+  expect obstacle(approved(machine, Settings { ..usual, proportional: 4 }), 0) is none
+
+  machine.max_noise_gain = 5.0
+  machine.controller.integral = entry(:tn, 9, 99, 1)
+  expect obstacle(approved(machine, usual), 0) is some(:noise)
+  expect obstacle(approved(machine, usual), 1) is some(:end_of_range)
+}
