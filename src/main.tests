@@ -135,3 +135,13 @@ test "tune prints the settings, the margins and the limiting condition" with sce
     expect run_command("tune oven") == CommandResult { stdout: expected }
   })
 }
+
+test "figures beyond the usual scale" with scenarios {
+  with_tool(() => {
+    // The foil's loop turns unstable a little above this Ki.
+    expect run_command("check tension 0.001 0.5").stdout.contains("> 100.00\n")
+
+    gentle = run_command("check tension 0.001 0.001").stdout
+    expect gentle.contains("stable     > 100.00") and gentle.contains("noise gain is 0.001000,")
+  })
+}

@@ -7,6 +7,7 @@ import ./machine { Condition, Machine }
 import ./margins { Margin }
 import ./number { Mark }
 import ./nyquist
+import ./response { Loop }
 import ./verdict { Approved, Fault }
 
 fn as_given(value: F64, mark: Mark) -> Text { value.without_exponent().replace(".", mark.symbol) }
@@ -39,8 +40,12 @@ fn required_cell(machine: Machine, margin: Margin) -> Text {
   "{relation} {as_given(required.value, machine.mark)}{margin.unit}"
 }
 
-fn measured_cell(margin: Margin, measured: F64?, mark: Mark) -> Text {
-  value = measured else return "-"
+fn measured_cell(circuit: Loop, margin: Margin, mark: Mark) -> Text {
+  if nyquist.stability(circuit) is not :stable { return "-" }
+
+  // A stable loop keeps the worst gain and phase margins, so only a sensitivity can be worse.
+  value =
+    margins.measure(circuit, margin) else return "> {rounded(margin.worst, margin.places, mark)}"
   is_off_scale = margin is :gain and value == margin.best
   "{if is_off_scale { "> " } else { "" }}{rounded(value, margin.places, mark)}{margin.unit}"
 }
@@ -62,9 +67,7 @@ fn margins_table(machine: Machine, transfer: Transfer) -> Text {
     }
 
     var row: List<Text> = [condition.name, stability]
-    for margin in Margin.all {
-      row.push(measured_cell(margin, margins.measure(circuit, margin), machine.mark))
-    }
+    for margin in Margin.all { row.push(measured_cell(circuit, margin, machine.mark)) }
 
     rows.push(row)
   }
@@ -74,7 +77,7 @@ fn margins_table(machine: Machine, transfer: Transfer) -> Text {
 
 fn noise_line(machine: Machine, transfer: Transfer) -> Text {
   gain = transfer.noise_gain()
-  shown = rounded(gain, if gain < 1.0 { 4 } else { 2 }, machine.mark)
+  shown = rounded(gain, if gain < 0.01 { 6 } else if gain < 1.0 { 4 } else { 2 }, machine.mark)
   relation = if machine.allows_noise_of(transfer) { "within" } else { "above" }
   "The noise gain is {shown}, {relation} the limit of {as_given(machine.max_noise_gain, machine.mark)}.\n"
 }
