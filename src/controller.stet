@@ -73,7 +73,18 @@ pub fn Controller.entries(self) -> List<Entry> {
 // In the order of a controller's entries.
 pub fn Settings.values(self) -> [Number; 3] { [@proportional, @integral, @derivative] }
 
+spec fn is_on(dial: Dial, value: Number) -> Bool {
+  dial.lowest <= value <= dial.highest and value.units % dial.step.units == 0
+}
+
 pub fn Controller.can_enter(self, settings: Settings) -> Bool {
+  claim if result {
+    is_on(@proportional.dial, settings.proportional) and is_on(@integral.dial, settings.integral)
+  }
+
+  claim if result and @derivative is some(given) { is_on(given.entry.dial, settings.derivative) }
+  claim if result and @derivative is none { settings.derivative == 0 }
+
   has_derivative = match @derivative {
     some(derivative) => derivative.entry.dial.allows(settings.derivative)
     none => settings.derivative == 0
