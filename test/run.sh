@@ -20,6 +20,10 @@ expect_text() {
 
 examples=$(dirname "$0")/../examples
 
+expect_exit 0 "$PROGRAM" tune "$examples/tension.txt"
+expect_text out 'Ki = 0.356 /s'
+expect_text out 'Limiting condition: aluminium foil'
+
 expect_exit 0 "$PROGRAM" check "$examples/oven.txt" 40 300 20
 expect_text out 'These settings pass'
 
