@@ -83,14 +83,26 @@ fn frequency(at: Int) -> F64 { 1e-5 * 10.0.pow(F64(at) / 2000.0) }
 
 const frequency_count = 17_000
 
+fn from_critical_point(controller: Transfer, process: Process, omega: F64) -> Complex {
+  open_loop(controller, process, omega).plus(Complex { re: 1.0 })
+}
+
+// How far 1 + L turns. A large turn is halved, or a straight line could pass -1 on the wrong side.
+fn turn_between(controller: Transfer, process: Process, low: F64, high: F64) -> F64 {
+  change = from_critical_point(controller, process, high)
+    .over(from_critical_point(controller, process, low))
+  angle = change.im.atan2(change.re)
+  if angle.abs() < 0.5 { return angle }
+  middle = (low + high) / 2.0
+  turn_between(controller, process, low, middle) + turn_between(controller, process, middle, high)
+}
+
 // Counts unstable poles by adding up the angle of 1 + L over many samples.
 pub fn sampled_count(controller: Transfer, process: Process) -> F64 {
-  var angle = 0.0, before = Complex { re: 1.0 }
-  for at in 0..frequency_count {
-    here = open_loop(controller, process, frequency(at)).plus(Complex { re: 1.0 })
-    change = here.over(before)
-    angle += change.im.atan2(change.re)
-    before = here
+  first = from_critical_point(controller, process, frequency(0))
+  var angle = first.im.atan2(first.re)
+  for at in 1..frequency_count {
+    angle += turn_between(controller, process, frequency(at - 1), frequency(at))
   }
 
   (-angle / math.pi).round()

@@ -56,6 +56,13 @@ test "the count is that of dense samples" (drawn: Drawn) {
   expect stability_of(drawn.controller(), drawn.process()) == with_poles(poles)
 }
 
+test "a turn that passes within 0.001 of -1 is counted" {
+  bytes: [u8; 8] = [142, 0, 0, 0, 203, 194, 0, 0]
+  drawn = Drawn { bytes, lag_count: 0, has_derivative: true, has_dead_time: true }
+  expect stability_of(drawn.controller(), drawn.process()) == :unstable(34)
+  expect sampled_count(drawn.controller(), drawn.process()) == 34.0
+}
+
 test "a sweep passes a zone only if the curve stays out of it" {
   // The loop exp(-s) / 2s has a gain margin of pi, a phase margin of 1.0708 and comes within
   // 0.6287.
