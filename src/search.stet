@@ -1,6 +1,6 @@
 // Searches the controller's entry steps for the strongest integral action.
 //
-// For a pair of proportional and derivative settings, it asks only whether the weakest integral
+// For a pair of proportional and derivative settings, it mostly asks whether the weakest integral
 // setting that would beat the best so far passes. That's one short sweep for most pairs. It also
 // finds pairs that pass only with a strong integral action, which is common near the optimum.
 import ./controller { Settings }
@@ -48,23 +48,32 @@ fn Search.passes(edit self, settings: Settings) -> Bool {
   true
 }
 
-// Rank 0 is the weakest integral setting.
-fn Search.candidate(self, proportional: Value, rank: Size, derivative: Value) -> Candidate {
-  entry = @machine.controller.integral
-  position = if entry.symbol.is_inverse { entry.dial.last_position() - rank } else { rank }
-  integral = entry.dial.value_at(position)
+fn Search.candidate(self, proportional: Value, integral: Value, derivative: Value) -> Candidate {
   strength = @machine.controller.transfer(Settings { proportional, integral, derivative }).i
   Candidate { proportional, integral, derivative, strength }
 }
 
-// Tries the weakest integral setting that beats the best so far by the share `growth`.
+// Rank 0 is the weakest integral setting.
+fn Search.integral_at(self, rank: Size) -> Value {
+  entry = @machine.controller.integral
+  entry.dial.value_at(
+    if entry.symbol.is_inverse { entry.dial.last_position() - rank } else { rank }
+  )
+}
+
+// The strength that beats the best so far by the share `growth`.
+fn Search.target(self, growth: F64) -> F64 {
+  if @found.last() is some(best) { best.strength * (1.0 + growth) } else { 0.0 }
+}
+
+// Tries the weakest integral setting that reaches that target.
 fn Search.beats_best(edit self, proportional: Value, derivative: Value, growth: F64) -> Bool {
-  target = if @found.last() is some(best) { best.strength * (1.0 + growth) } else { 0.0 }
+  target = @target(growth)
   rank_count = @machine.controller.integral.dial.last_position() + 1
   var low = 0, high = rank_count
   while low < high {
     middle = (low + high) / 2
-    if @candidate(proportional, middle, derivative).strength < target {
+    if @candidate(proportional, @integral_at(middle), derivative).strength < target {
       low = middle + 1
     } else {
       high = middle
@@ -72,7 +81,7 @@ fn Search.beats_best(edit self, proportional: Value, derivative: Value, growth: 
   }
 
   if low == rank_count { return false }
-  candidate = @candidate(proportional, low, derivative)
+  candidate = @candidate(proportional, @integral_at(low), derivative)
   if not @passes(candidate.settings()) { return false }
   @found.push(candidate)
   true
@@ -84,6 +93,23 @@ fn Search.try_pairs(edit self, proportionals: [Value], derivatives: [Value]) {
       if not @beats_best(proportional, derivative, resolution) { continue }
       for power in reverse 0..8 {
         while @beats_best(proportional, derivative, resolution * 4.0.powi(power)) {}
+      }
+    }
+  }
+}
+
+// A pair may pass only in a narrow window of integral settings that's well above the best so far,
+// and `try_pairs` would miss that.
+fn Search.try_triples(edit self) {
+  integrals = rungs.across(@machine.controller.integral.dial, fine_count)
+  derivatives = rungs.across(@derivatives, rough_count)
+  for proportional in rungs.across(@machine.controller.proportional.dial, rough_count) {
+    for derivative in derivatives {
+      for integral in integrals {
+        candidate = @candidate(proportional, integral, derivative)
+        if candidate.strength >= @target(resolution) and @passes(candidate.settings()) {
+          @found.push(candidate)
+        }
       }
     }
   }
@@ -109,14 +135,15 @@ fn Search.refine(edit self) {
 
 fn candidates(machine: Machine, derivatives: Dial) -> List<Candidate> {
   var search = Search { machine, zone: margins.zone_of(machine.margins), derivatives }
-  for count in [rough_count, fine_count] {
-    found_before = search.found.size
-    search.try_pairs(
-      rungs.across(machine.controller.proportional.dial, count),
-      rungs.across(derivatives, count),
-    )
-    if search.found.size > found_before { search.refine() }
-  }
+  proportionals = machine.controller.proportional.dial
+  search.try_pairs(rungs.across(proportionals, rough_count), rungs.across(derivatives, rough_count))
+  search.refine()
+
+  // These look for a better peak elsewhere. They're quick now that there's a good answer to beat.
+  found_before = search.found.size
+  search.try_triples()
+  search.try_pairs(rungs.across(proportionals, fine_count), rungs.across(derivatives, fine_count))
+  if search.found.size > found_before { search.refine() }
 
   search.found
 }

@@ -162,3 +162,20 @@ test "nothing is recommended if even the weakest settings are too strong" {
   machine = pi_machine([condition("a", 1.0, [10.0], 1.0), condition("b", 500.0, [10.0], 1.0)])
   expect strongest(machine) is none
 }
+
+test "a pair that passes with just one integral setting is found" {
+  // A weaker Ki fails the gain margin, and a stronger one the phase margin.
+  bytes: [u8; 8] = [243, 142, 0, 0, 174, 0, 0, 0]
+  drawn = DrawnMachine {
+    drawn: Drawn { bytes, lag_count: 0, has_derivative: true, has_dead_time: true },
+    changes: [0, 0],
+    noise: 8,
+    form: :parallel,
+    is_band: false,
+    has_fixed_filter: false,
+    margins: :gain_and_phase,
+  }
+
+  expect strongest(drawn.with_steps(12))?.settings
+    == Settings { proportional: 0.25, integral: 0.125, derivative: 1 }
+}
