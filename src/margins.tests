@@ -31,7 +31,7 @@ test "the gain margin also covers a gain that falls" {
 test "the margins are those of dense samples" (drawn: Drawn) {
   (controller, process) = (drawn.controller(), drawn.process())
   found = figures(controller, process)
-  if sampled_count(controller, process) != 0.0 {
+  if sampled_count(controller, process) != 0 {
     expect found == [none, none, none]
     return
   }

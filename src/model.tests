@@ -40,11 +40,19 @@ pub fn Drawn.controller(self) -> Transfer {
   Transfer { p, i: p / spread(@bytes[6], 0.5, 100.0), d: p * time, filter: time / 10.0 }
 }
 
-pub fn open_loop(controller: Transfer, process: Process, omega: F64) -> Complex {
+// A controller's frequency response, in percent of output for each unit of the measurement.
+pub trait Response { response(self, omega: F64) -> Complex }
+
+pub Transfer is Response {
+  fn response(self, omega: F64) -> Complex {
+    Complex { re: @p, im: @d * omega - @i / omega }.over(Complex { re: 1.0, im: @filter * omega })
+  }
+}
+
+pub fn open_loop(controller: any Response, process: Process, omega: F64) -> Complex {
   delay = process.dead_time * omega
-  var value = Complex { re: controller.p, im: controller.d * omega - controller.i / omega }.over(
-    Complex { re: 1.0, im: controller.filter * omega }
-  ).times(Complex { re: process.gain * delay.cos(), im: -process.gain * delay.sin() })
+  var value = controller.response(omega)
+    .times(Complex { re: process.gain * delay.cos(), im: -process.gain * delay.sin() })
   for lag in process.lags { value = value.over(Complex { re: 1.0, im: lag * omega }) }
   value
 }
@@ -78,59 +86,140 @@ pub fn routh_count(controller: Transfer, process: Process) -> Int {
   sign_changes
 }
 
-// Frequencies that cover all that matters of a drawn loop.
-fn frequency(at: Int) -> F64 { 1e-5 * 10.0.pow(F64(at) / 2000.0) }
+// These frequencies are far beyond all that matters of an oven or a tension loop.
+const lowest = 1e-12
+pub const highest = 1e12
 
-const frequency_count = 17_000
+// Once the dead time has turned the curve this far, its gain hardly changes in one turn. So each
+// turn is taken as a circle, unless it goes around -1 and has to be counted.
+fn is_circling(process: Process, omega: F64) -> Bool { process.dead_time * omega > 500.0 }
 
-fn from_critical_point(controller: Transfer, process: Process, omega: F64) -> Complex {
-  open_loop(controller, process, omega).plus(Complex { re: 1.0 })
+data Point { omega: F64, value: Complex }
+
+// Samples the curve, closely wherever it could bear on the count or on a margin.
+fn points(controller: any Response, process: Process) -> List<Point> {
+  var all = List<Point>(), omega = lowest
+  while omega < highest {
+    value = open_loop(controller, process, omega)
+    all.push(Point { omega, value })
+    gain = value.length()
+    step = omega * if 0.002 < gain < 500.0 { 0.005 } else { 0.1 }
+    is_followed = if is_circling(process, omega) {
+      gain >= 1.0 or open_loop(controller, process, omega + step).length() >= 1.0
+    } else {
+      gain > 0.002
+    }
+
+    omega += if is_followed { min(step, 0.4 / process.dead_time) } else { step }
+  }
+
+  all
 }
 
+fn Complex.from_critical_point(self) -> Complex { @plus(Complex { re: 1.0 }) }
+
 // How far 1 + L turns. A large turn is halved, or a straight line could pass -1 on the wrong side.
-fn turn_between(controller: Transfer, process: Process, low: F64, high: F64) -> F64 {
-  change = from_critical_point(controller, process, high)
-    .over(from_critical_point(controller, process, low))
+fn turn_between(controller: any Response, process: Process, low: Point, high: Point) -> F64 {
+  change = high.value.from_critical_point().over(low.value.from_critical_point())
   angle = change.im.atan2(change.re)
-  if angle.abs() < 0.5 { return angle }
-  middle = (low + high) / 2.0
+  if angle.abs() < 0.5 or max(low.value.length(), high.value.length()) < 1.0 { return angle }
+  omega = (low.omega + high.omega) / 2.0
+  middle = Point { omega, value: open_loop(controller, process, omega) }
   turn_between(controller, process, low, middle) + turn_between(controller, process, middle, high)
 }
 
-// Counts unstable poles by adding up the angle of 1 + L over many samples.
-pub fn sampled_count(controller: Transfer, process: Process) -> F64 {
-  first = from_critical_point(controller, process, frequency(0))
+// Counts unstable poles by adding up the angle of 1 + L over many samples. Returns none if the gain
+// never falls below 1, since the curve then goes around -1 forever.
+pub fn sampled_count(controller: any Response, process: Process) -> Int? {
+  if open_loop(controller, process, highest).length() >= 1.0 { return none }
+  all = points(controller, process)
+  first = all[0].value.from_critical_point()
   var angle = first.im.atan2(first.re)
-  for at in 1..frequency_count {
-    angle += turn_between(controller, process, frequency(at - 1), frequency(at))
+  for at in 1..all.size {
+    angle += turn_between(controller, process, all[at - 1], all[at])
   }
 
-  (-angle / math.pi).round()
+  (-angle / math.pi).round().to_int() else panic("the angle is finite")
+}
+
+// Where a test changes its answer. The result is just on the side of `to`.
+pub fn boundary(from: F64, to: F64, holds: fn(F64) -> Bool) -> F64 {
+  at_first = holds(from)
+  var low = from, high = to
+  for _ in 0..30 {
+    middle = (low + high) / 2.0
+    if holds(middle) == at_first { low = middle } else { high = middle }
+  }
+
+  high
+}
+
+// The least value of a function that has one dip between two frequencies.
+fn least(from: F64, to: F64, value_at: fn(F64) -> F64) -> F64 {
+  nudge = (to - from) * 1e-5
+  value_at(boundary(from, to, omega => value_at(omega + nudge) < value_at(omega)))
 }
 
 pub data Figures { gain_margin: F64, phase_margin: F64, sensitivity: F64 }
 
-// Reads a stable loop's margins off many samples, with straight lines between them.
-pub fn sampled_margins(controller: Transfer, process: Process) -> Figures {
+// Reads a stable loop's margins off many samples, and closes in on each crossing and each peak.
+pub fn sampled_margins(controller: any Response, process: Process) -> Figures {
   var found = Figures { gain_margin: F64.infinity(), phase_margin: 180.0, sensitivity: 1.0 }
-  var before = open_loop(controller, process, frequency(0))
-  for at in 1..frequency_count {
-    here = open_loop(controller, process, frequency(at))
-    found.sensitivity = max(found.sensitivity, 1.0 / here.plus(Complex { re: 1.0 }).length())
-    if (before.im < 0.0) != (here.im < 0.0) and here.re < 0.0 {
-      gain = -(before.re + (here.re - before.re) * before.im / (before.im - here.im))
-      found.gain_margin = min(found.gain_margin, max(gain.abs(), 1.0 / gain.abs()))
+  all = points(controller, process)
+  distances = all.map(point => point.value.from_critical_point().length())
+  for at in 1..all.size - 1 {
+    (before, here, after) = (all[at - 1], all[at], all[at + 1])
+    if is_circling(process, before.omega) {
+      found.gain_margin = min(found.gain_margin, 1.0 / here.value.length())
+      found.sensitivity = max(found.sensitivity, 1.0 / (1.0 - here.value.length()).abs())
+      continue
     }
 
-    if (before.length() < 1.0) != (here.length() < 1.0) {
-      share = (before.length() - 1.0) / (before.length() - here.length())
-      re = before.re + (here.re - before.re) * share
-      im = before.im + (here.im - before.im) * share
-      found.phase_margin = min(found.phase_margin, im.atan2(-re).abs().to_degrees())
+    if distances[at] < min(distances[at - 1], distances[at + 1]) {
+      nearest = least(before.omega, after.omega, omega => {
+        open_loop(controller, process, omega).from_critical_point().length()
+      })
+
+      found.sensitivity = max(found.sensitivity, 1.0 / min(nearest, distances[at]))
     }
 
-    before = here
+    if (before.value.im < 0.0) != (here.value.im < 0.0) and here.value.re < 0.0 {
+      crossing =
+        boundary(before.omega, here.omega, omega => open_loop(controller, process, omega).im < 0.0)
+      gain = open_loop(controller, process, crossing).length()
+      found.gain_margin = min(found.gain_margin, max(gain, 1.0 / gain))
+    }
+
+    if (before.value.length() < 1.0) != (here.value.length() < 1.0) {
+      crossing = boundary(before.omega, here.omega, omega => {
+        open_loop(controller, process, omega).length() < 1.0
+      })
+
+      value = open_loop(controller, process, crossing)
+      found.phase_margin = min(found.phase_margin, value.im.atan2(-value.re).abs().to_degrees())
+    }
   }
 
   found
+}
+
+test "the model gives the known margins of a delayed integrator, at any pace" {
+  // The loop is exp(-t s) / 2 t s.
+  time = each(0.001, 1.0, 3600.0)
+  controller = Transfer { p: 5.0, i: 0.5 / time, d: 0.0, filter: 0.0 }
+  process = Process { gain: 1.0, lags: [10.0 * time], dead_time: time }
+  figures = sampled_margins(controller, process)
+  expect sampled_count(controller, process) == 0
+  expect figures.gain_margin.is_near(math.pi, 1e-9)
+  expect figures.phase_margin.is_near(90.0 - 0.5.to_degrees(), 1e-9)
+  expect figures.sensitivity.is_near(1.5905, 1e-4)
+}
+
+test "the model sees a pure dead time's gain at the highest frequencies" {
+  controller = Transfer { p: 0.1, i: 0.001, d: 0.0008, filter: 0.001 }
+  process = Process { gain: 1.0, lags: [], dead_time: 100.0 }
+  figures = sampled_margins(controller, process)
+  expect figures.gain_margin.is_near(1.25, 1e-9) and figures.sensitivity.is_near(5.0, 1e-9)
+  expect sampled_count(controller, process) == 0
+  expect sampled_count(controller, Process { ..process, gain: 1.3 }) is none
 }

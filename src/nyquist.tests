@@ -52,7 +52,7 @@ test "with no dead time, the count is Routh's" (drawn: Drawn) {
 }
 
 test "the count is that of dense samples" (drawn: Drawn) {
-  poles = sampled_count(drawn.controller(), drawn.process()).to_int() else panic("it's finite")
+  poles = sampled_count(drawn.controller(), drawn.process()) else panic("a lag makes the gain fall")
   expect stability_of(drawn.controller(), drawn.process()) == with_poles(poles)
 }
 
@@ -60,7 +60,7 @@ test "a turn that passes within 0.001 of -1 is counted" {
   bytes: [u8; 8] = [142, 0, 0, 0, 203, 194, 0, 0]
   drawn = Drawn { bytes, lag_count: 0, has_derivative: true, has_dead_time: true }
   expect stability_of(drawn.controller(), drawn.process()) == :unstable(34)
-  expect sampled_count(drawn.controller(), drawn.process()) == 34.0
+  expect sampled_count(drawn.controller(), drawn.process()) == 34
 }
 
 test "a sweep passes a zone only if the curve stays out of it" {

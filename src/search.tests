@@ -136,13 +136,13 @@ test "on long dials, the answer is safe by the model and can't be beaten by 1%" 
   expect strength_by_chance(machine, approved.settings, 3000) < transfer.i * 1.01
 
   for each in machine.conditions {
-    expect sampled_count(transfer, each.process) == 0.0
+    expect sampled_count(transfer, each.process) == 0
     figures = sampled_margins(transfer, each.process)
     for required in machine.margins {
-      // The tolerances are for the model's straight lines between samples.
+      // The tolerances are for the model's own error.
       expect match required.margin {
-        :gain => figures.gain_margin > required.value - 0.0001
-        :phase => figures.phase_margin > required.value - 0.001
+        :gain => figures.gain_margin > required.value - 1e-6
+        :phase => figures.phase_margin > required.value - 1e-6
         :sensitivity => figures.sensitivity <= required.value
       }
     }
