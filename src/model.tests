@@ -1,6 +1,7 @@
 // Plain textbook formulas for the tests to compare with. They share no arithmetic with the program.
 import math
 import ./controller { Transfer }
+import ./number { Number }
 import ./response { Process }
 
 pub data Complex { re: F64, im: F64 = 0.0 }
@@ -23,21 +24,58 @@ pub fn Complex.length(self) -> F64 { @re.hypot(@im) }
 // A generated byte picks a value between `low` and `high`, on a logarithmic scale.
 pub fn spread(byte: u8, low: F64, high: F64) -> F64 { low * (high / low).pow(F64(byte) / 255.0) }
 
+pub type Shape =
+  | few_lags
+  | many_lags
+  | far_apart_lags  // Some are a thousand times as long as others.
+  | long_dead_time
+  | pure_dead_time
+
+// Every time in a drawn loop is multiplied by this.
+pub table Pace | factor: Number {
+  bench        | 1
+  tension      | 0.01
+  oven         | 100
+}
+
 // A generated controller and process, in sizes that make both stable and unstable loops common.
-pub data Drawn { bytes: [u8; 8], lag_count: u8, has_derivative: Bool, has_dead_time: Bool }
+pub data Drawn {
+  bytes: [u8; 8],
+  lag_count: u8,
+  has_derivative: Bool,
+  has_dead_time: Bool,
+  shape: Shape = :few_lags,
+  pace: Pace = :bench,
+}
+
+fn Drawn.time(self, byte: u8, low: F64, high: F64) -> F64 {
+  spread(byte, low, high) * F64(@pace.factor)
+}
 
 pub fn Drawn.process(self) -> Process {
-  Process {
-    gain: spread(@bytes[0], 0.5, 4.0),
-    lags: List.filled_by(1 + Int(@lag_count) % 3, at => spread(@bytes[1 + at], 0.5, 50.0)),
-    dead_time: if @has_dead_time { spread(@bytes[4], 0.2, 5.0) } else { 0.0 },
+  count = 1 + Int(@lag_count) % 3
+  few = List.filled_by(count, at => @time(@bytes[1 + at], 0.5, 50.0))
+  lags = match @shape {
+    :few_lags | :long_dead_time => few
+    :many_lags => few + List.filled_by(2 + count, at => @time(@bytes[at], 0.3, 5.0))
+    :far_apart_lags => few + List.filled_by(count, at => @time(@bytes[3 - at], 0.001, 1000.0))
+    :pure_dead_time => List<F64>()
   }
+
+  dead_time = match @shape {
+    :long_dead_time | :pure_dead_time => @time(@bytes[4], 2.0, 100.0)
+    else => if @has_dead_time { @time(@bytes[4], 0.2, 5.0) } else { 0.0 }
+  }
+
+  // A low gain keeps a loop that's mostly dead time from being unstable nearly always.
+  scale = if @shape is :long_dead_time | :pure_dead_time { 0.1 } else { 1.0 }
+  Process { gain: spread(@bytes[0], 0.5, 4.0) * scale, lags, dead_time }
 }
 
 pub fn Drawn.controller(self) -> Transfer {
   p = spread(@bytes[5], 0.1, 10.0)
-  time = if @has_derivative { spread(@bytes[7], 0.1, 10.0) } else { 0.0 }
-  Transfer { p, i: p / spread(@bytes[6], 0.5, 100.0), d: p * time, filter: time / 10.0 }
+  time = if @has_derivative { @time(@bytes[7], 0.1, 10.0) } else { 0.0 }
+  Transfer { p, i: p / @time(@bytes[6], 0.5, 100.0), d: p * time, filter: time / 10.0 }
 }
 
 // A controller's frequency response, in percent of output for each unit of the measurement.
@@ -51,8 +89,11 @@ pub Transfer is Response {
 
 pub fn open_loop(controller: any Response, process: Process, omega: F64) -> Complex {
   delay = process.dead_time * omega
-  var value = controller.response(omega)
-    .times(Complex { re: process.gain * delay.cos(), im: -process.gain * delay.sin() })
+  var value = controller.response(omega).times(Complex {
+    re: process.gain * delay.cos_full_range(),
+    im: -process.gain * delay.sin_full_range(),
+  })
+
   for lag in process.lags { value = value.over(Complex { re: 1.0, im: lag * omega }) }
   value
 }

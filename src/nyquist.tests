@@ -47,13 +47,15 @@ test "a loop that's stable only at a high gain" {
 
 test "with no dead time, the count is Routh's" (drawn: Drawn) {
   process = Process { ..drawn.process(), dead_time: 0.0 }
+  if process.lags.is_empty() { return }  // A file can't have neither a lag nor a dead time.
   expected = routh_count(drawn.controller(), process)
   expect stability_of(drawn.controller(), process) == with_poles(expected)
 }
 
 test "the count is that of dense samples" (drawn: Drawn) {
-  poles = sampled_count(drawn.controller(), drawn.process()) else panic("a lag makes the gain fall")
-  expect stability_of(drawn.controller(), drawn.process()) == with_poles(poles)
+  count = sampled_count(drawn.controller(), drawn.process())
+  expect stability_of(drawn.controller(), drawn.process())
+    == (count.map(poles => with_poles(poles)) else :inconclusive)
 }
 
 test "a turn that passes within 0.001 of -1 is counted" {

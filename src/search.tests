@@ -37,15 +37,21 @@ fn DrawnMachine.with_steps(self, steps: Int) -> Machine {
   }
 
   is_parallel = @form is :parallel
+  pace = @drawn.pace.factor
+  top_rate = Number.from_ratio(300_000, pace.units, :down) else panic("it's at most 30")
   derivative = Derivative {
-    entry: stepped(if is_parallel { :kd } else { :tv }, 0, 12, steps),
-    filter: if @has_fixed_filter { :seconds(0.5) } else { :ratio(8.0) },
+    entry: stepped(if is_parallel { :kd } else { :tv }, 0, pace * 12, steps),
+    filter: if @has_fixed_filter { :seconds(0.5 * F64(pace)) } else { :ratio(8.0) },
   }
 
   machine.controller = Controller {
     form: @form,
     proportional: if @is_band { stepped(:xp, 1, 600, steps) } else { stepped(:kp, 1, 3, steps) },
-    integral: if is_parallel { stepped(:ki, 1, 0.3, steps) } else { stepped(:tn, 1, 60, steps) },
+    integral: if is_parallel {
+      stepped(:ki, 1, top_rate, steps)
+    } else {
+      stepped(:tn, 1, pace * 60, steps)
+    },
     derivative: if @drawn.has_derivative { derivative } else { none },
     span: none,
   }
