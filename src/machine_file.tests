@@ -1,4 +1,8 @@
+import random
+import ./model { Complex, open_loop, spread }
 import ./samples { condition }
+import ./sheets { Convention, Layout, Proportional, Sheet, Unit, real }
+import ./typed_settings
 
 const oven: Str = embed "../examples/oven.txt"
 const tension: Str = embed "../examples/tension.txt"
@@ -71,5 +75,53 @@ test "a missing section is named" {
   expect parse(oven.cut_text("[condition").0) fails Mistake {
     line: none,
     message: "there's no [condition NAME]",
+  }
+}
+
+// Goes from the file's text and the typed settings to the loop that the final check would judge.
+fn expect_the_written_loop(convention: Convention, edit rng: random.Rng) {
+  sheet = Sheet.draw(edit rng, convention)
+  values = sheet.draw_values(edit rng)
+  machine = parse(sheet.text())
+  settings = typed_settings.parse(machine, values.map(value => sheet.spell(value)))
+  (transfer, pid) = (machine.controller.transfer(settings), sheet.pid(values))
+  expect (transfer.noise_gain() / pid.noise_gain()).is_near(1.0, 1e-9)
+  expect machine.max_noise_gain == real(sheet.noise_limit)
+  expect machine.conditions.map(each => each.name) == sheet.products.map(each => each.name)
+  for at, product in sheet.products {
+    process = product.process()
+    for byte in 0..=255 by 51 {
+      omega = spread(u8(byte), 0.01, 1000.0) / (process.dead_time + process.lags.sum())
+      sample = machine.conditions[at].under(transfer).sample(omega)
+      expected = open_loop(pid, process, omega)
+      ratio = Complex { re: sample.phase().cos(), im: sample.phase().sin() }.over(expected)
+      expect (sample.gain() * ratio.re).is_near(1.0, 1e-9)
+      expect (sample.gain() * ratio.im).abs() < 1e-9
+    }
+  }
+}
+
+test "every form, symbol and unit gives the loop that the manual's formula does" {
+  var units: List<Unit?> = [none], rng = random.new(1)
+  for unit in Unit.all { units.push(unit) }
+  (form, proportional) = (each(Layout.all), each(Proportional.all))
+  for has_repeats in [false, true] {
+    for integral_unit in Unit.all {
+      for derivative_unit in units {
+        for filter_unit in units {
+          expect_the_written_loop(
+            Convention {
+              form,
+              proportional,
+              has_repeats,
+              integral_unit,
+              derivative_unit,
+              filter_unit,
+            },
+            edit rng,
+          )
+        }
+      }
+    }
   }
 }
