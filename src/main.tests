@@ -1,5 +1,8 @@
 // These tests run the real main on a simulated machine.
+import random
 import server/scenarios { CommandResult, run_command }
+import ./audit
+import ./sheets { Convention, Sheet }
 
 const oven: Str = embed "../examples/oven.txt"
 const tension: Str = embed "../examples/tension.txt"
@@ -143,5 +146,47 @@ test "figures beyond the usual scale" with scenarios {
 
     gentle = run_command("check tension 0.001 0.001").stdout
     expect gentle.contains("stable     > 100.00") and gentle.contains("noise gain is 0.001000,")
+  })
+}
+
+test "what check says of a generated file is true by the model" (convention: Convention, seed: u64)
+    with scenarios {
+  set_time_limit(120s)
+  var rng = random.new(seed)
+  sheet = Sheet.draw(edit rng, convention)
+  values = sheet.draw_values(edit rng)
+  with_tool(() => {
+    words = values.map(value => sheet.spell(value)).join(" ")
+    ran = run_command("check - {words}", input: sheet.text())
+    has_passed = ran.stdout.starts_with("These settings pass:\n")
+    expect has_passed or ran.stdout.starts_with("These settings FAIL:\n")
+    expect ran.exit_code == (if has_passed { 0 } else { 1 }) and ran.stderr == ""
+    expect audit.printed_values(sheet, ran.stdout) == values
+    audit.expect_verdict(sheet, values, has_passed)
+    audit.expect_evaluation(sheet, values, ran.stdout)
+    if has_passed { audit.expect_action(sheet, ran.stdout) }
+  })
+}
+
+test "what tune prints for a generated file is safe by the model" (
+  convention: Convention,
+  seed: u64,
+) with scenarios {
+  set_time_limit(120s)
+  var rng = random.new(seed)
+  sheet = Sheet.draw(edit rng, convention)
+  with_tool(() => {
+    ran = run_command("tune -", input: sheet.text())
+    has_passed = ran.stdout.starts_with("Recommended settings:\n")
+    expect has_passed or ran.stdout.starts_with("No settings were found that pass.")
+    expect ran.exit_code == (if has_passed { 0 } else { 1 }) and ran.stderr == ""
+    values = if has_passed { audit.printed_values(sheet, ran.stdout) } else { sheet.weakest() }
+    audit.expect_verdict(sheet, values, has_passed)
+    audit.expect_evaluation(sheet, values, ran.stdout)
+    if has_passed {
+      audit.expect_action(sheet, ran.stdout)
+    } else {
+      expect not ran.stdout.contains(" = ")
+    }
   })
 }

@@ -48,10 +48,17 @@ pub fn Pid.noise_gain(self) -> F64 { @response(highest).length() }
 // One of the controller's settings. Its numbers are in millionths, and `usual` suits the process.
 pub data Knob { label: Text, unit: Text, from: Int, to: Int, step: Int, usual: F64 }
 
-pub fn Knob.allows(self, value: Int) -> Bool {
-  is_off = value == 0 and @label != "Tv" and @label != "Kd"
-  @from <= value <= @to and value % @step == 0 and not is_off
+// Only the derivative may be turned off.
+fn Knob.least(self) -> Int {
+  max(@from.ceil_div(@step), if @label is "Tv" | "Kd" { 0 } else { 1 }) * @step
 }
+
+fn Knob.most(self) -> Int { @to / @step * @step }
+
+pub fn Knob.allows(self, value: Int) -> Bool { @least() <= value <= @most() and value % @step == 0 }
+
+// A wider band and a longer integral time act more weakly.
+pub fn Knob.is_inverse(self) -> Bool { @label is "Xp" | "Tn" }
 
 data Time { millionths: Int, unit: Unit }
 pub data Product { name: Text, gain: Int, lags: List<Time>, dead_time: Time }
@@ -105,6 +112,10 @@ pub fn Sheet.pid(self, values: [Int]) -> Pid {
 
   scale = if given.has_span() { 100.0 / real(@span) } else { 1.0 }
   Pid { form: given.form, scale, gain, rate: per_unit / given.integral_unit.seconds, time, filter }
+}
+
+pub fn Sheet.weakest(self) -> List<Int> {
+  @knobs.map(knob => if knob.is_inverse() { knob.most() } else { knob.least() })
 }
 
 // Six places are always written, since a point before just three could be refused.
@@ -273,6 +284,6 @@ pub fn Sheet.draw_values(self, edit rng: Rng) -> List<Int> {
   @knobs.map(knob => {
     if knob.allows(0) and rng.chance(0.2) { return 0 }
     steps = positive(knob.usual * between(edit rng, 0.3, 3.0)) / knob.step
-    knob.step * steps.clamp(max(knob.from.ceil_div(knob.step), 1), knob.to / knob.step)
+    (steps * knob.step).clamp(knob.least(), knob.most())
   })
 }

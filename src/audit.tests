@@ -1,0 +1,136 @@
+// Reads a report as a technician would, and holds it against the model. Like the sheets, it may not
+// call the program.
+import ./model { Figures, sampled_count, sampled_margins }
+import ./sheets { Pid, Product, Sheet, margin_labels, millionths, real }
+
+// Within this share of a limit, the model can't tell whether it's kept.
+const doubt = 1e-6
+
+// A number in the report has to have the file's decimal mark.
+fn Sheet.read_number(self, word: Str) -> F64 {
+  expect not word.contains(if @has_commas { "." } else { "," })
+  word.replace(",", ".").to_float() else panic("{word} isn't a number")
+}
+
+fn rest_of_line(report: Str, start: Str) -> Text? {
+  report.lines().filter_map(line => Text(try line.strip_prefix(start))).first()
+}
+
+// The settings that the report prints, which have to be ones that can be keyed in.
+pub fn printed_values(sheet: Sheet, report: Str) -> List<Int> {
+  expect report.count(" = ") == sheet.knobs.size
+  sheet.knobs.map(knob => {
+    rest = rest_of_line(report, "  {knob.label} = ") else panic("{knob.label} isn't printed")
+    (word, unit) = rest.cut(' ')
+    value = millionths(sheet.read_number(word))
+    expect knob.allows(value) and (unit else "") == knob.unit
+    value
+  })
+}
+
+// By what share each required margin is kept. It's negative if the margin is missed.
+fn Sheet.reserves(self, figures: Figures) -> [F64?; 3] {
+  [
+    @margins[0].map(least => figures.gain_margin / real(least) - 1.0),
+    @margins[1].map(least => figures.phase_margin / real(least) - 1.0),
+    @margins[2].map(most => real(most) / figures.sensitivity - 1.0),
+  ]
+}
+
+// The least of those, or -1 if the loop isn't stable.
+fn Sheet.reserve(self, pid: Pid, product: Product) -> F64 {
+  if sampled_count(pid, product.process()) != 0 { return -1.0 }
+  reserves = @reserves(sampled_margins(pid, product.process()))
+  reserves.filter_map(each => each).min() else panic("a sheet has a margin")
+}
+
+fn Sheet.noise_reserve(self, pid: Pid) -> F64 { real(@noise_limit) / pid.noise_gain() - 1.0 }
+
+fn Sheet.least_reserve(self, pid: Pid) -> F64 {
+  var least = @noise_reserve(pid)
+  for product in @products { least = min(least, @reserve(pid, product)) }
+  least
+}
+
+pub fn expect_verdict(sheet: Sheet, values: [Int], has_passed: Bool) {
+  reserve = sheet.least_reserve(sheet.pid(values))
+  if has_passed { expect reserve > -doubt } else { expect reserve < doubt }
+}
+
+// `fault` is what the report says is wrong with this product, as in "fails on gain margin.".
+fn expect_fault(sheet: Sheet, pid: Pid, product: Product, fault: Text?) {
+  match sampled_count(pid, product.process()) {
+    none => expect fault == "has an inconclusive stability count, which counts as a failure."
+    some(0) => {
+      if fault is some(said) { expect said.starts_with("fails on ") }
+      for at, kept in sheet.reserves(sampled_margins(pid, product.process())) {
+        is_named = fault is some(said) and said.contains(margin_labels[at])
+        reserve = kept else F64.infinity()
+        if is_named { expect reserve < doubt } else { expect reserve > -doubt }
+      }
+    }
+    some(poles) => expect fault == "is unstable, with {poles} poles in the right half-plane."
+  }
+}
+
+// A figure is shown to within one `digit`, on the safe side. `excess` is how far it's on that side.
+fn expect_safe_rounding(excess: F64, digit: F64) { expect -1e-5 < excess < digit + 1e-5 }
+
+fn expect_row(sheet: Sheet, pid: Pid, product: Product, row: Str) {
+  cells = row.replace("> ", ">").replace("°", "").words().map(word => Text(word))
+  count = sampled_count(pid, product.process())
+  if count != 0 {
+    expect cells == [if count is none { "inconclusive" } else { "unstable" }, "-", "-", "-"]
+    return
+  }
+
+  expect cells.size == 4 and cells[0] == "stable"
+  figures = sampled_margins(pid, product.process())
+  shown = cells[1..].map(cell => sheet.read_number(cell.trim_prefix(">")))
+  expect cells[1].starts_with(">") == (figures.gain_margin > 100.0)
+  expect cells[3].starts_with(">") == (figures.sensitivity > 100.0)
+  expect_safe_rounding(min(figures.gain_margin, 100.0) - shown[0], 0.01)
+  expect_safe_rounding(figures.phase_margin - shown[1], 0.1)
+  expect_safe_rounding(shown[2] - min(figures.sensitivity, 100.0), 0.01)
+}
+
+fn expect_requirements(sheet: Sheet, row: Str) {
+  cells = row.replace("= ", "=").replace("°", "").words().map(word => Text(word))
+  expect cells.size == 4 and cells[0] == "stable"
+  for at, relation in [">=", ">=", "<="] {
+    cell = cells[at + 1]
+    shown = cell.strip_prefix(relation).map(word => millionths(sheet.read_number(word)))
+    expect shown == sheet.margins[at] and (shown is none) == (cell == "-")
+  }
+}
+
+fn expect_noise(sheet: Sheet, pid: Pid, line: Str) {
+  [gain, relation, "the", "limit", "of", limit] = line.words().list() else panic("it says {line}")
+  expected = pid.noise_gain()
+  expect sheet.read_number(gain.trim_suffix(",")).is_near(expected, 0.0051 * expected + 1e-6)
+  expect millionths(sheet.read_number(limit.trim_suffix("."))) == sheet.noise_limit
+  if relation == "within" {
+    expect sheet.noise_reserve(pid) > -1e-9
+  } else {
+    expect relation == "above" and sheet.noise_reserve(pid) < 0.0
+  }
+}
+
+// The table of margins, the noise gain and each failure.
+pub fn expect_evaluation(sheet: Sheet, values: [Int], report: Str) {
+  pid = sheet.pid(values)
+  (table_text, some(rest)) = report.cut_text("\n\nThe noise gain is ") else panic("it has no noise")
+  expect_requirements(sheet, rest_of_line(table_text, "(required) ") else panic("it has no limits"))
+  expect_noise(sheet, pid, rest.cut('\n').0)
+  for product in sheet.products {
+    row = rest_of_line(table_text, "{product.name} ") else panic("{product.name} has no row")
+    expect_row(sheet, pid, product, row)
+    expect_fault(sheet, pid, product, rest_of_line(rest, "{product.name} "))
+  }
+}
+
+pub fn expect_action(sheet: Sheet, report: Str) {
+  change = if sheet.products[0].gain > 0 { "fall" } else { "rise" }
+  expect rest_of_line(report, "  The form is ")
+    == "{sheet.convention.form.name}, and the output must {change} as the measurement rises."
+}
