@@ -1,6 +1,6 @@
 // Reads a report as a technician would, and holds it against the model. Like the sheets, it may not
 // call the program.
-import ./model { Figures, sampled_count, sampled_margins }
+import ./model { Figures, boundary, sampled_count, sampled_margins }
 import ./sheets { Pid, Product, Sheet, margin_labels, millionths, real }
 
 // Within this share of a limit, the model can't tell whether it's kept.
@@ -133,4 +133,62 @@ pub fn expect_action(sheet: Sheet, report: Str) {
   change = if sheet.products[0].gain > 0 { "fall" } else { "rise" }
   expect rest_of_line(report, "  The form is ")
     == "{sheet.convention.form.name}, and the output must {change} as the measurement rises."
+}
+
+fn Pid.grown(self, growth: F64) -> Pid { Pid { ..self, rate: @rate * (1.0 + growth) } }
+
+fn Sheet.product(self, name: Str) -> Product {
+  @products.first_where(product => product.name == name) else panic("{name} isn't in the file")
+}
+
+// The named condition fails where the report says that it does, and nothing fails before then.
+fn expect_limiting_condition(sheet: Sheet, pid: Pid, report: Str) {
+  named = sheet.product(rest_of_line(report, "Limiting condition: ") else panic("it names none"))
+  line = rest_of_line(report, "  With ") else panic("it gives no growth")
+  (percent, some(fault)) =
+    line.cut_text(" % more integral action, it ") else panic("it says {line}")
+
+  // The program finds the growth to within this share, and rounds it up to a tenth of a percent.
+  precision = 5e-4
+  most = sheet.read_number(percent) / 100.0
+  least = max(most * (1.0 - precision) - 0.001, 0.0)
+  expect sheet.reserve(pid.grown(most), named) < doubt
+  growth = boundary(least, most, tried => sheet.reserve(pid.grown(tried), named) > 0.0)
+  for part in 1..=16 {
+    before = pid.grown(growth * (1.0 - precision) * F64(part) / 16.0)
+    for product in sheet.products { expect sheet.reserve(before, product) > -doubt }
+  }
+
+  expect fault.starts_with("fails on ")
+  for at, label in margin_labels {
+    is_named = fault.contains(label)
+    near = pid.grown(growth * if is_named { 1.0 + precision } else { 1.0 - precision })
+    reserve = sheet.reserves(sampled_margins(near, named.process()))[at] else F64.infinity()
+    if is_named { expect reserve < doubt } else { expect reserve > -doubt }
+  }
+}
+
+// What the report says stops a setting from being a step stronger. It's silent if nothing does.
+fn expect_obstacle(sheet: Sheet, values: [Int], at: Size, report: Str) {
+  knob = sheet.knobs[at]
+  (change, step) = if knob.is_inverse() { ("lower", -knob.step) } else { ("higher", knob.step) }
+  said = rest_of_line(report, "  With {knob.label} one step {change}, ")
+  var stronger = copy values
+  stronger[at] += step
+  expect (said == "it's out of range.") == not knob.allows(stronger[at])
+  if not knob.allows(stronger[at]) { return }
+
+  reason = said else return expect_verdict(sheet, stronger, true)
+  pid = sheet.pid(stronger)
+  if reason == "the noise gain is above its limit." {
+    expect sheet.noise_reserve(pid) < 0.0
+  } else {
+    (name, some(fault)) = reason.cut(' ') else panic("it says {reason}")
+    expect_fault(sheet, pid, sheet.product(name), fault)
+  }
+}
+
+pub fn expect_limits(sheet: Sheet, values: [Int], report: Str) {
+  expect_limiting_condition(sheet, sheet.pid(values), report)
+  for at in 0..values.size { expect_obstacle(sheet, values, at, report) }
 }

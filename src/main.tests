@@ -164,7 +164,10 @@ test "what check says of a generated file is true by the model" (convention: Con
     expect audit.printed_values(sheet, ran.stdout) == values
     audit.expect_verdict(sheet, values, has_passed)
     audit.expect_evaluation(sheet, values, ran.stdout)
-    if has_passed { audit.expect_action(sheet, ran.stdout) }
+    if has_passed {
+      audit.expect_action(sheet, ran.stdout)
+      audit.expect_limits(sheet, values, ran.stdout)
+    }
   })
 }
 
@@ -185,6 +188,7 @@ test "what tune prints for a generated file is safe by the model" (
     audit.expect_evaluation(sheet, values, ran.stdout)
     if has_passed {
       audit.expect_action(sheet, ran.stdout)
+      audit.expect_limits(sheet, values, ran.stdout)
     } else {
       expect not ran.stdout.contains(" = ")
     }
