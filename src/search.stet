@@ -3,6 +3,7 @@
 // For a pair of proportional and derivative settings, it mostly asks whether the weakest integral
 // setting that would beat the best so far passes. That's one short sweep for most pairs. It also
 // finds pairs that pass only with a strong integral action, which is common near the optimum.
+import random
 import ./controller { Settings }
 import ./dial { Dial, Value }
 import ./machine { Machine }
@@ -20,6 +21,13 @@ const rough_count = 24
 const fine_count = 150
 const nearby_count = 30
 
+// A jump changes the logarithms of two settings by up to its reach, and then the third is set to
+// beat the best so far by a share of up to `max_growth`. Long jumps and small shares are commonest.
+const jump_count = 10_000
+const min_reach = 0.03
+const max_reach = 3.0
+const max_growth = 0.05
+
 data Candidate { proportional: Value, integral: Value, derivative: Value, strength: F64 }
 
 fn Candidate.settings(self) -> Settings {
@@ -31,21 +39,19 @@ type Search {
   zone: Zone,
   derivatives: Dial,
   found: List<Candidate> = [],  // Each is stronger than the one before.
-  suspect: Size = 0,            // The condition that failed last, and so is likeliest to fail next.
+  // The conditions. Those that failed last are first, as likeliest to fail next.
+  suspects: List<Size>,
 }
 
 fn Search.passes(edit self, settings: Settings) -> Bool {
   transfer = @machine.controller.transfer(settings)
   if not @machine.allows_noise_of(transfer) { return false }
-  for offset in 0..@machine.conditions.size {
-    at = (@suspect + offset) % @machine.conditions.size
-    if nyquist.sweep(@machine.conditions[at].under(transfer), @zone) != 0 {
-      @suspect = at
-      return false
-    }
-  }
+  rank = @suspects.find_where(at => {
+    nyquist.sweep(@machine.conditions[at].under(transfer), @zone) != 0
+  }) else return true
 
-  true
+  @suspects.insert(0, @suspects.remove(rank))
+  false
 }
 
 fn Search.candidate(self, proportional: Value, integral: Value, derivative: Value) -> Candidate {
@@ -53,12 +59,22 @@ fn Search.candidate(self, proportional: Value, integral: Value, derivative: Valu
   Candidate { proportional, integral, derivative, strength }
 }
 
-// Rank 0 is the weakest integral setting.
-fn Search.integral_at(self, rank: Size) -> Value {
-  entry = @machine.controller.integral
-  entry.dial.value_at(
-    if entry.symbol.is_inverse { entry.dial.last_position() - rank } else { rank }
-  )
+// The first of a dial's values that passes a test, if all the later ones do too.
+fn first_value(dial: Dial, is_descending: Bool, holds: fn(Value) -> Bool) -> Value? {
+  last = dial.last_position()
+  var low = 0, high = last + 1, first: Value? = none
+  while low < high {
+    middle = (low + high) / 2
+    value = dial.value_at(if is_descending { last - middle } else { middle })
+    if holds(value) {
+      first = value
+      high = middle
+    } else {
+      low = middle + 1
+    }
+  }
+
+  first
 }
 
 // The strength that beats the best so far by the share `growth`.
@@ -66,22 +82,45 @@ fn Search.target(self, growth: F64) -> F64 {
   if @found.last() is some(best) { best.strength * (1.0 + growth) } else { 0.0 }
 }
 
-// Tries the weakest integral setting that reaches that target.
-fn Search.beats_best(edit self, proportional: Value, derivative: Value, growth: F64) -> Bool {
-  target = @target(growth)
-  rank_count = @machine.controller.integral.dial.last_position() + 1
-  var low = 0, high = rank_count
-  while low < high {
-    middle = (low + high) / 2
-    if @candidate(proportional, @integral_at(middle), derivative).strength < target {
-      low = middle + 1
-    } else {
-      high = middle
-    }
-  }
+// Adds the weakest integral setting that reaches that target.
+fn Search.with_integral(self, proportional: Value, derivative: Value, growth: F64) -> Candidate? {
+  (entry, target) = (@machine.controller.integral, @target(growth))
+  integral = try first_value(entry.dial, entry.symbol.is_inverse, value => {
+    @candidate(proportional, value, derivative).strength >= target
+  })
 
-  if low == rank_count { return false }
-  candidate = @candidate(proportional, @integral_at(low), derivative)
+  @candidate(proportional, integral, derivative)
+}
+
+// Adds the weakest proportional setting that does.
+fn Search.with_proportional(self, integral: Value, derivative: Value, growth: F64) -> Candidate? {
+  (entry, target) = (@machine.controller.proportional, @target(growth))
+  proportional = try first_value(entry.dial, entry.symbol.is_inverse, value => {
+    @candidate(value, integral, derivative).strength >= target
+  })
+
+  @candidate(proportional, integral, derivative)
+}
+
+fn Search.is_quiet(self, candidate: Candidate) -> Bool {
+  @machine.allows_noise_of(@machine.controller.transfer(candidate.settings()))
+}
+
+// Shortens the derivative to the noise limit, since that's where many an optimum lies.
+fn Search.quieted(self, candidate: Candidate) -> Candidate? {
+  if @is_quiet(candidate) { return candidate }
+  derivative = try first_value(@derivatives, true, value => {
+    @is_quiet(Candidate { ..candidate, derivative: value })
+  })
+
+  Candidate { ..candidate, derivative }
+}
+
+fn Search.beats_best(edit self, proportional: Value, derivative: Value, growth: F64) -> Bool {
+  @with_integral(proportional, derivative, growth) is some(candidate) and @adopts(candidate)
+}
+
+fn Search.adopts(edit self, candidate: Candidate) -> Bool {
   if not @passes(candidate.settings()) { return false }
   @found.push(candidate)
   true
@@ -117,24 +156,58 @@ fn Search.try_triples(edit self) {
 
 // Closes in on the best so far, with ever finer spacing.
 fn Search.refine(edit self) {
-  var spacing = 0.03
+  dial = @machine.controller.proportional.dial
+  var spacing = 0.03, tried = (List<Value>(), List<Value>())
   while spacing > resolution {
     best = @found.last() else return
-    @try_pairs(
-      rungs.around(
-        @machine.controller.proportional.dial,
-        best.proportional,
-        1.0 + spacing,
-        nearby_count,
-      ),
-      rungs.around(@derivatives, best.derivative, 1.0 + spacing, nearby_count),
-    )
+    proportionals = rungs.around(dial, best.proportional, 1.0 + spacing, nearby_count)
+    derivatives = rungs.around(@derivatives, best.derivative, 1.0 + spacing, nearby_count)
+
+    // Once the rungs are a step apart, finer spacing gives the same ones.
+    if (proportionals, derivatives) != tried { @try_pairs(proportionals, derivatives) }
+    tried = (proportionals, derivatives)
     if @found.last() == best { spacing /= 2.0 }
   }
 }
 
+// With coarse steps, stronger settings may pass only on an island that lies between the rungs.
+// Jumps of all sizes from the best so far don't keep to any rungs. The seed is fixed, so the answer
+// is too.
+fn Search.try_jumps(edit self) {
+  controller = @machine.controller
+  var rng = random.new(0)
+  for _ in 0..jump_count {
+    best = @found.last() else return
+    reach = max_reach * (min_reach / max_reach).pow(rng.float().powi(2))
+    growth = resolution + max_growth * rng.float().powi(4)
+
+    // If many derivatives tie, the best has the shortest, which says little about where to look.
+    derivative = if rng.chance(0.5) {
+      rungs.jump(@derivatives, best.derivative, reach, edit rng)
+    } else {
+      @derivatives.value_at(rng.below(@derivatives.last_position() + 1))
+    }
+
+    landed = if controller.form is :parallel or rng.chance(0.5) {
+      proportional = rungs.jump(controller.proportional.dial, best.proportional, reach, edit rng)
+      @with_integral(proportional, derivative, growth)
+    } else {
+      integral = rungs.jump(controller.integral.dial, best.integral, reach, edit rng)
+      @with_proportional(integral, derivative, growth)
+    }
+
+    if landed is some(candidate) and @quieted(candidate) is some(quiet) { _ = @adopts(quiet) }
+  }
+}
+
 fn candidates(machine: Machine, derivatives: Dial) -> List<Candidate> {
-  var search = Search { machine, zone: margins.zone_of(machine.margins), derivatives }
+  var search = Search {
+    machine,
+    zone: margins.zone_of(machine.margins),
+    derivatives,
+    suspects: List.filled_by(machine.conditions.size, at => at),
+  }
+
   proportionals = machine.controller.proportional.dial
   search.try_pairs(rungs.across(proportionals, rough_count), rungs.across(derivatives, rough_count))
   search.refine()
@@ -144,6 +217,10 @@ fn candidates(machine: Machine, derivatives: Dial) -> List<Candidate> {
   search.try_triples()
   search.try_pairs(rungs.across(proportionals, fine_count), rungs.across(derivatives, fine_count))
   if search.found.size > found_before { search.refine() }
+
+  found_on_rungs = search.found.size
+  search.try_jumps()
+  if search.found.size > found_on_rungs { search.refine() }
 
   search.found
 }

@@ -1,10 +1,12 @@
 import random
 import ./controller { Controller, Derivative, Form }
 import ./machine { Condition }
+import ./machine_file
 import ./margins { Required }
 import ./model { Drawn, sampled_count, sampled_margins, spread }
 import ./number { Number }
 import ./samples { condition, entry, pi_machine }
+import ./sheets { Convention, Sheet }
 
 // A generated machine, whose second condition is the first with another gain and dead time.
 data DrawnMachine {
@@ -155,6 +157,48 @@ test "on long dials, the answer is safe by the model and can't be beaten by 1%" 
   }
 }
 
+// Values from all over a dial, evenly spaced in half of the draws and by ratio in the others.
+fn anywhere(dial: Dial, edit rng: random.Rng) -> Value {
+  count = F64(dial.last_position() + 1)
+  position = if rng.chance(0.5) {
+    count * rng.float()
+  } else {
+    (count + 1.0).pow(rng.float()) - 1.0
+  }
+
+  dial.value_at(position.floor().to_int_clamped(0, dial.last_position()))
+}
+
+// The strongest that passes of many settings that owe nothing to the search's answer.
+fn best_of_scattered(machine: Machine, edit rng: random.Rng) -> Settings? {
+  var best: Settings? = none, strength = 0.0
+  for _ in 0..3000 {
+    settings = Settings {
+      proportional: anywhere(machine.controller.proportional.dial, edit rng),
+      integral: anywhere(machine.controller.integral.dial, edit rng),
+      derivative: anywhere(derivative_dial(machine), edit rng),
+    }
+
+    if passes_above(machine, settings, strength) {
+      best = settings
+      strength = machine.controller.transfer(settings).i
+    }
+  }
+
+  best
+}
+
+test "in any convention, a search from elsewhere doesn't beat the answer by 1%" (
+  convention: Convention,
+  seed: u64,
+) {
+  set_time_limit(120s)
+  var rng = random.new(seed)
+  machine = machine_file.parse(Sheet.draw(edit rng, convention).text())
+  start = best_of_scattered(machine, edit rng) else return
+  expect strength_by_chance(machine, start, 3000) < strength_found(machine) * 1.01
+}
+
 test "the published optimum for three equal lags" {
   // Åström, Panagopoulos and Hägglund (1998) give Kp 0.633 and Tn 1.95 for a sensitivity of 1.4.
   var machine = pi_machine([condition("a", 1.0, [1.0, 1.0, 1.0], 0.0)])
@@ -184,4 +228,70 @@ test "a pair that passes with just one integral setting is found" {
 
   expect strongest(drawn.with_steps(12))?.settings
     == Settings { proportional: 0.25, integral: 0.125, derivative: 1 }
+}
+
+// The lines of each section are separated by semicolons.
+fn machine_of(controller: Str, requirements: Str, conditions: [Str]) -> Machine {
+  var text = "[controller];{controller};[requirements];{requirements}"
+  for at, lines in conditions { text.add(";[condition {at}];{lines}") }
+  machine_file.parse(text.replace(";", "\n"))
+}
+
+test "a coarse step that passes only far from the best on the rungs is found" {
+  // The rungs alone gave Xp 100, Tn 14 and Tv 140, which is 9% weaker.
+  machine = machine_of(
+    "form = ideal; Xp = 0 to 439 step 20 N; Tn = 0 to 57 step 2 min; Tv = 0 to 1850 step 10 s;"
+      + "filter = 171.170189 s",
+    "noise gain = 2.845378; peak sensitivity = 1.739545",
+    [
+      "gain = 0.303887; lags = 340.688245 s, 0.286128 min; dead time = 30.595947 min",
+      "gain = 0.166656; lags = 400.420871 s, 0.188139 min; dead time = 0.389621 h",
+    ],
+  )
+
+  expect strongest(machine)?.settings
+    == Settings { proportional: 160, integral: 8, derivative: 600 }
+}
+
+test "a second peak that passes only in a narrow window of the band is found" {
+  // The rungs alone gave Xp 0.62, Tn 1 and Tv 0.15. In the series form, Tn and Tv can trade places.
+  machine = machine_of(
+    "form = series; Xp = 0 to 17.16 step 0.01 °C; Tn = 0 to 8.58 step 0.02 min;"
+      + "Tv = 0 to 2.74 step 0.05 min; filter = 0.160107 min",
+    "noise gain = 152; gain margin = 2.237937; phase margin = 48.188613; peak sensitivity = 1.805869",
+    [
+      "gain = 0.053721; lags = 222.277985 s; dead time = 10.064689 s",
+      "gain = 0.055201; lags = 363.677179 s; dead time = 0.002721 h",
+    ],
+  )
+
+  known = Settings { proportional: 4.35, integral: 0.14, derivative: 1.05 }
+  expect strength_found(machine) >= machine.controller.transfer(known).i
+}
+
+test "settings in the corner between the noise limit and a margin are found" {
+  // The rungs alone gave Kp 1.575, 2.75 repeats and Tv 0.0005, which is 1.1% weaker.
+  machine = machine_of(
+    "form = ideal; Kp = 0 to 1.575000 step 0.005; repeats = 0 to 6.5 step 0.25 /min;"
+      + "Tv = 0 to 0.0894 step 0.0001 min; filter = 0.539735 s",
+    "noise gain = 3.46047; peak sensitivity = 1.901896",
+    ["gain = 1.294627; lags = 40.882782 s, 0.3636 s, 1.3572 s, 12.8304 s; dead time = 0 s"],
+  )
+
+  known = Settings { proportional: 1.46, integral: 3, derivative: 0.0122 }
+  expect strength_found(machine) >= machine.controller.transfer(known).i
+}
+
+test "of equally strong settings, those with no derivative are preferred, if it can be off" {
+  // The dials are so short that their strongest Kp and Tn pass with any Tv.
+  (range, expected) = each(("0 to 2", Number(0)), ("0 to 0", Number(0)), ("1 to 1", Number(1)))
+  machine = machine_of(
+    "form = ideal; Kp = 1 to 2 step 1; Tn = 100 to 200 step 1 s; Tv = {range} step 1 s;"
+      + "filter = ratio 8",
+    "noise gain = 100; peak sensitivity = 2",
+    ["gain = 1; lags = 100 s; dead time = 5 s"],
+  )
+
+  expect strongest(machine)?.settings
+    == Settings { proportional: 2, integral: 100, derivative: expected }
 }
