@@ -35,7 +35,15 @@ fn read_lags(field: Field) -> List<F64> {
     fail field.mistake("expected times such as `4 min, 30 s`, or `none`")
   }
 
-  words.chunks(2).map(lag => quantities.seconds(field, lag.join(" ").trim_suffix(",")))
+  written = words.chunks(2).map(lag => lag.join(" "))
+  lags = written.map(lag => quantities.seconds(field, lag.trim_suffix(",")))
+
+  // `4 min 30 s` could be two lags, or one of 270 s.
+  if written[..written.size - 1].first_where(lag => not lag.ends_with(",")) is some(lag) {
+    fail field.mistake("needs a comma after `{lag}`, or else one time with one unit")
+  }
+
+  lags
 }
 
 fn read_process(section: Section) -> Process {

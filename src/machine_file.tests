@@ -34,20 +34,22 @@ fn after_edit(before: Str, after: Str) -> Text {
 }
 
 test after_edit {
-  "3 min, 25 s", "none"         => "accepted"
-  "time = 20 s", "time = 0 s"   => "accepted"
-  "3 min, 25 s", "180, 25"      => "19: lags: \"180,\" isn't a number"
-  "3 min, 25 s", "180,25"       => "19: lags: expected a time with its unit, such as 30 s"
-  "3 min, 25 s", ""             => "19: lags: expected times such as `4 min, 30 s`, or `none`"
-  "time = 20 s", "time = -20 s" => "20: dead time: a time can't be negative"
-  "dead time = 20 s", ""        => "17: [condition Folie dünn] needs a line for dead time"
-  "2,4", "0"                    => "18: gain: can't be 0"
-  "2,4", "2.4"                  => "18: gain: has a decimal point, but line 5 has a decimal comma"
-  "margin = 2", "margin = 1"    => "12: gain margin: has to be above 1"
-  "margin = 45", "margin = 180" => "13: phase margin: has to be below 180"
-  "1,6", "0,9"                  => "14: peak sensitivity: has to be above 1"
-  "noise gain = 30", ""         => "11: [requirements] needs a line for noise gain"
-  "Papier", "Folie  dünn"       => "22: [condition Folie dünn] is given twice"
+  "3 min, 25 s", "none"            => "accepted"
+  "time = 20 s", "time = 0 s"      => "accepted"
+  "3 min, 25 s", "180, 25"         => "19: lags: \"180,\" isn't a number"
+  "3 min, 25 s", "180,25"          => "19: lags: expected a time with its unit, such as 30 s"
+  "3 min, 25 s", "3 min 25 s"      => "19: lags: needs a comma after `3 min`, or else one time with one unit"
+  "3 min, 25 s", "1 s, 3 min 25 s" => "19: lags: needs a comma after `3 min`, or else one time with one unit"
+  "3 min, 25 s", ""                => "19: lags: expected times such as `4 min, 30 s`, or `none`"
+  "time = 20 s", "time = -20 s"    => "20: dead time: a time can't be negative"
+  "dead time = 20 s", ""           => "17: [condition Folie dünn] needs a line for dead time"
+  "2,4", "0"                       => "18: gain: can't be 0"
+  "2,4", "2.4"                     => "18: gain: has a decimal point, but line 5 has a decimal comma"
+  "margin = 2", "margin = 1"       => "12: gain margin: has to be above 1"
+  "margin = 45", "margin = 180"    => "13: phase margin: has to be below 180"
+  "1,6", "0,9"                     => "14: peak sensitivity: has to be above 1"
+  "noise gain = 30", ""            => "11: [requirements] needs a line for noise gain"
+  "Papier", "Folie  dünn"          => "22: [condition Folie dünn] is given twice"
 }
 
 test "a misspelled key or title doesn't drop a margin or a condition" {
