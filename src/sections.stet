@@ -41,7 +41,9 @@ fn single_spaced(text: Str) -> Text { text.words().list().join(" ") }
 
 pub fn parse(bytes: [u8]) -> List<Section> {
   var sections = List<Section>()
-  text = decode(bytes)
+
+  // Editors show a lone CR as a line's end, so a comment mustn't swallow what follows one.
+  text = decode(bytes).replace("\r\n", "\n").replace("\r", "\n")
   for index, written in text.lines() {
     line = index + 1
     content = without_comment(written)

@@ -37,3 +37,11 @@ test "keys are found in any case, and unknown or missing ones are named" {
     message: "lag: unknown in [a], which takes gain, lags",
   }
 }
+
+test "a comment ends with its line, however the line ends" {
+  lines = ["[a] # first", "gain = 1 # measured", "# second", "[b]", "gain = 2"]
+  expect parse(lines.join(each("\n", "\r\n", "\r"))) == [
+    Section { line: 1, title: "a", fields: [Field { line: 2, key: "gain", value: "1" }] },
+    Section { line: 4, title: "b", fields: [Field { line: 5, key: "gain", value: "2" }] },
+  ]
+}
