@@ -78,12 +78,13 @@ spec fn is_on(dial: Dial, value: Number) -> Bool {
 }
 
 pub fn Controller.can_enter(self, settings: Settings) -> Bool {
-  claim if result {
-    is_on(@proportional.dial, settings.proportional) and is_on(@integral.dial, settings.integral)
-  }
-
-  claim if result and @derivative is some(given) { is_on(given.entry.dial, settings.derivative) }
-  claim if result and @derivative is none { settings.derivative == 0 }
+  claim result
+    == (is_on(@proportional.dial, settings.proportional)
+      and is_on(@integral.dial, settings.integral)
+      and match @derivative {
+        some(given) => is_on(given.entry.dial, settings.derivative)
+        none => settings.derivative == 0
+      })
 
   has_derivative = match @derivative {
     some(derivative) => derivative.entry.dial.allows(settings.derivative)

@@ -26,7 +26,11 @@ fn read_unit(field: Field, symbol: Symbol, unit: Str) -> F64 {
   }
 }
 
+spec fn is_usable(entry: Entry) -> Bool { entry.symbol is :tv | :kd or entry.dial.lowest > 0 }
+
 fn read_entry(field: Field, symbol: Symbol) -> Entry {
+  claim if succeeds { result.symbol == symbol and is_usable(result) }
+
   words = field.value.words().list()
   usage = field.mistake("expected LOWEST to HIGHEST step STEP, and then any unit")
   [from_word, "to", to_word, "step", step_word, ..] = words else fail usage
@@ -48,6 +52,8 @@ fn read_entry(field: Field, symbol: Symbol) -> Entry {
 
 // Reads whichever one of these settings the section has.
 fn find_entry(section: Section, symbols: [Symbol]) -> Entry? {
+  claim if succeeds and result is some(entry) { symbols.has(entry.symbol) and is_usable(entry) }
+
   var found: Entry? = none
   for symbol in symbols {
     field = section.find(symbol.label) else continue
@@ -107,6 +113,11 @@ fn read_span(section: Section, proportional: Entry) -> F64? {
 }
 
 pub fn read_controller(section: Section) -> Controller {
+  // Neither action can be turned off, and nothing is divided by a band or a time of 0.
+  claim if succeeds {
+    result.proportional.dial.lowest > 0 and result.integral.dial.lowest > 0
+  }
+
   form_field = section.need("form")
   form = Form.from_name(form_field.value)
     else fail form_field.mistake("expected ideal, series or parallel")

@@ -14,6 +14,13 @@ pub fn Dial.between(from: Value, to: Value, step: Step) -> Dial? {
     dial.step == step and from <= dial.lowest and dial.highest <= to
   }
 
+  // No value that can be keyed in is lost, so the search can reach each one.
+  claim every value: Value {
+    if from <= value <= to and value.units % step.units == 0 {
+      result is some(dial) and dial.lowest <= value <= dial.highest
+    }
+  }
+
   lowest = step * from.units.ceil_div(step.units)
   highest = step * (to.units / step.units)
   if lowest > highest { return none }

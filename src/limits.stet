@@ -10,7 +10,25 @@ pub data Limit { failure: Failure, growth: F64 }
 
 pub type Obstacle = end_of_range | noise | failure(Failure)
 
+// The failure is that of a listed condition, and all those before it pass.
+spec fn is_first(failure: Failure, machine: Machine, transfer: Transfer) -> Bool {
+  any at, condition in machine.conditions {
+    identical(failure.condition, condition)
+      and not passes(condition, machine, transfer)
+      and every earlier in 0..at { passes(machine.conditions[earlier], machine, transfer) }
+  }
+}
+
+spec fn passes(condition: Condition, machine: Machine, transfer: Transfer) -> Bool {
+  verdict.fault(condition.under(transfer), machine.margins) is none
+}
+
 fn first_failure(machine: Machine, transfer: Transfer) -> Failure? {
+  claim match result {
+    some(failure) => is_first(failure, machine, transfer)
+    none => every condition in machine.conditions { passes(condition, machine, transfer) }
+  }
+
   for condition in machine.conditions {
     if verdict.fault(condition.under(transfer), machine.margins) is some(fault) {
       return Failure { condition, fault }
@@ -20,15 +38,20 @@ fn first_failure(machine: Machine, transfer: Transfer) -> Failure? {
   none
 }
 
-fn limit_at(approved: Approved, growth: F64) -> Limit? {
+fn grown(approved: Approved, growth: F64) -> Transfer {
   controller = approved.machine.controller
   terms = controller.terms(approved.settings)
-  transfer = controller.transfer_of(Terms { ..terms, rate: terms.rate * (1.0 + growth) })
-  Limit { failure: try first_failure(approved.machine, transfer), growth }
+  controller.transfer_of(Terms { ..terms, rate: terms.rate * (1.0 + growth) })
+}
+
+fn limit_at(approved: Approved, growth: F64) -> Limit? {
+  Limit { failure: try first_failure(approved.machine, grown(approved, growth)), growth }
 }
 
 // This ignores the entry steps, since one coarse step could make several conditions fail at once.
 pub fn limiting_condition(approved: Approved) -> Limit {
+  claim is_first(result.failure, approved.machine, grown(approved, result.growth))
+
   // Enough integral action uses up any phase margin or sensitivity, so this ends.
   var kept = 0.0, missed = 1e-4
   while limit_at(approved, missed) is none {

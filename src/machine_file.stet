@@ -14,6 +14,15 @@ fn read_margin(field: Field, margin: Margin) -> Required {
 }
 
 fn read_margins(section: Section) -> List<Required> {
+  // No margin that the section states is dropped.
+  claim if succeeds {
+    every margin in Margin.all {
+      if section.find(margin.label) is some(field) {
+        any required in result { identical(required, read_margin(field, margin)) }
+      }
+    }
+  }
+
   var found = List<Required>()
   for margin in Margin.all {
     if section.find(margin.label) is some(field) { found.push(read_margin(field, margin)) }
@@ -62,7 +71,15 @@ fn read_process(section: Section) -> Process {
   Process { gain: F64(gain), lags, dead_time }
 }
 
+spec fn condition_names(all: [Section]) -> [Str] {
+  all.filter_map(section => section.title.strip_prefix("condition "))
+}
+
 fn read_conditions(all: [Section]) -> List<Condition> {
+  claim if succeeds {
+    result.map(condition => condition.name) == condition_names(all)
+  }
+
   var conditions = List<Condition>()
   for section in all {
     name = section.title.strip_prefix("condition ") else continue
@@ -117,6 +134,11 @@ fn read_mark(all: [Section]) -> Mark {
 }
 
 pub fn parse(bytes: [u8]) -> Machine {
+  // Every condition in the file is in the machine, in the file's order.
+  claim if succeeds {
+    result.conditions.map(condition => condition.name) == condition_names(sections.parse(bytes))
+  }
+
   all = sections.parse(bytes)
   check_titles(all)
   controller = controller_section.read_controller(need_section(all, "controller"))

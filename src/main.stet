@@ -27,6 +27,11 @@ fn read_machine(file: cli.FileOrDash) -> Machine {
 }
 
 fn tune(machine: Machine) -> Answer {
+  claim match search.strongest(machine) {
+    some(approved) => result.has_passed and result.text == report.recommended(approved)
+    none => not result.has_passed and result.text == report.nothing_found(machine)
+  }
+
   match search.strongest(machine) {
     some(approved) => Answer { text: report.recommended(approved), has_passed: true }
     none => Answer { text: report.nothing_found(machine), has_passed: false }
@@ -34,6 +39,11 @@ fn tune(machine: Machine) -> Answer {
 }
 
 fn check(machine: Machine, words: [Text]) -> Answer {
+  claim if succeeds {
+    result.has_passed
+      == (verdict.approve(machine, typed_settings.parse(machine, words)) is not none)
+  }
+
   settings = typed_settings.parse(machine, words)
   match verdict.approve(machine, settings) {
     some(approved) => Answer { text: report.passed(approved), has_passed: true }
@@ -42,6 +52,8 @@ fn check(machine: Machine, words: [Text]) -> Answer {
 }
 
 fn run(command: Command) -> Answer {
+  claim if succeeds and result.has_passed { verdict.approve returned some(_) }
+
   match command {
     :tune(file) => tune(read_machine(file))
     :check(file, settings) => check(read_machine(file), settings)
@@ -51,6 +63,13 @@ fn run(command: Command) -> Answer {
 fn refuse(message: Str) -> u8 { io.report(2, "looptune: {system.unquoted_line(message)}") }
 
 fn main() -> u8 {
+  // A script can rely on the exit code: 0 means that settings were approved, and printed in full.
+  claim if result == 0 {
+    every run returned answer { answer.has_passed and io.printed() == answer.text.bytes }
+  }
+
+  claim if result == 0 { run never failed }
+
   options = cli.read<Options>("looptune") catch e { return cli.report(e) }
   answer = run(options.command) catch e {
     return match e {
