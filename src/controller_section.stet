@@ -1,6 +1,7 @@
 // Reads the [controller] section of a machine's file.
 import ./controller { Controller, Derivative, Entry, Filter, Form, Symbol }
 import ./dial { Dial, Step, Value }
+import ./noise
 import ./quantities
 import ./sections { Field, Section }
 
@@ -26,7 +27,9 @@ fn read_unit(field: Field, symbol: Symbol, unit: Str) -> F64 {
   }
 }
 
-spec fn is_usable(entry: Entry) -> Bool { entry.symbol is :tv | :kd or entry.dial.lowest > 0 }
+spec fn is_usable(entry: Entry) -> Bool {
+  noise.has_time_unit(entry) and (entry.symbol is :tv | :kd or entry.dial.lowest > 0)
+}
 
 fn read_entry(field: Field, symbol: Symbol) -> Entry {
   claim if succeeds { result.symbol == symbol and is_usable(result) }
@@ -73,6 +76,8 @@ fn need_entry(section: Section, symbols: [Symbol]) -> Entry {
 }
 
 fn read_filter(field: Field) -> Filter {
+  claim if succeeds { noise.is_moderate_filter(result) }
+
   if field.value.strip_prefix("ratio") is some(ratio) {
     return :ratio(quantities.above(Field { ..field, value: ratio.trim() }, 0))
   }
@@ -87,6 +92,12 @@ fn read_filter(field: Field) -> Filter {
 }
 
 fn read_derivative(section: Section, symbol: Symbol) -> Derivative? {
+  claim if succeeds and result is some(derivative) {
+    derivative.entry.symbol == symbol
+      and is_usable(derivative.entry)
+      and noise.is_moderate_filter(derivative.filter)
+  }
+
   if find_entry(section, [symbol]) is some(entry) {
     return Derivative { entry, filter: read_filter(section.need("filter")) }
   }
@@ -96,6 +107,8 @@ fn read_derivative(section: Section, symbol: Symbol) -> Derivative? {
 }
 
 fn read_span(section: Section, proportional: Entry) -> F64? {
+  claim if succeeds and result is some(span) { noise.is_moderate(span) }
+
   is_percent = proportional.unit == "%"
   field = section.find("span") else {
     if is_percent {
@@ -117,6 +130,8 @@ pub fn read_controller(section: Section) -> Controller {
   claim if succeeds {
     result.proportional.dial.lowest > 0 and result.integral.dial.lowest > 0
   }
+
+  claim if succeeds { noise.is_readable(result) }
 
   form_field = section.need("form")
   form = Form.from_name(form_field.value)

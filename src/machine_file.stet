@@ -2,6 +2,7 @@
 import ./controller_section
 import ./machine { Condition, Machine }
 import ./margins { Margin, Required }
+import ./noise
 import ./number { Mark }
 import ./quantities
 import ./response { Process }
@@ -138,6 +139,8 @@ pub fn parse(bytes: [u8]) -> Machine {
   claim if succeeds {
     result.conditions.map(condition => condition.name) == condition_names(sections.parse(bytes))
   }
+
+  claim if succeeds { noise.is_readable(result.controller) }
 
   all = sections.parse(bytes)
   check_titles(all)

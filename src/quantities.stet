@@ -15,6 +15,8 @@ pub fn exact(field: Field, word: Str) -> Number {
 
 // A value that's a single number, which has to be above `bound`.
 pub fn above(field: Field, bound: Number) -> F64 {
+  claim if succeeds and bound >= 0 { 1e-7 <= result <= 1e10 }
+
   value = exact(field, field.value)
   if value <= bound {
     fail field.mistake("has to be above {number.show(bound, :point)}")
@@ -30,6 +32,8 @@ pub fn unit_seconds(field: Field, unit: Str) -> F64 {
 
 // Reads a time such as "1,5 min", as seconds.
 pub fn seconds(field: Field, text: Str) -> F64 {
+  claim if succeeds { result == 0.0 or 1e-10 <= result <= 1e13 }
+
   [amount, unit] =
     text.words().list() else fail field.mistake("expected a time with its unit, such as 30 s")
   value = exact(field, amount)
