@@ -51,6 +51,7 @@ test with_tn {
   "Kp = 1 to 9"                              => "Kp: expected LOWEST to HIGHEST step STEP, and then any unit"
   "Xp = 1 to 9 step 1 K K"                   => "Xp: expected LOWEST to HIGHEST step STEP, and then any unit"
   "Kp = -1 to 9 step 1"                      => "Kp: the range can't be negative"
+  "Kp = 1 to -9 step 1"                      => "Kp: the range can't be negative"
   "Kp = 1 to 9 step 0"                       => "Kp: the step has to be above 0"
   "Kp = 9 to 1 step 1"                       => "Kp: the range holds no usable multiple of the step"
   "Kp = 0 to 0 step 1"                       => "Kp: the range holds no usable multiple of the step"

@@ -15,6 +15,13 @@ test "the limiting condition is the one that fails first, wherever it's listed" 
   expect limit.failure.fault == :short_of([machine.margins[1]])
 }
 
+test "in a tie, the limiting condition is the first in the file" {
+  names = each(["a", "b"], ["b", "a"])
+  machine = pi_machine(names.map(name => condition(name, 1.0, [50.0], 1.0)))
+  limit = limiting_condition(approved(machine, Settings { proportional: 4, integral: 14 }))
+  expect limit.failure.condition.name == names[0]
+}
+
 test "the growth is where the margin runs out" {
   // With Kp 1, the loop (s + i) / s (s + 1) crosses over at sqrt(i), with a phase margin of twice
   // atan(1 / sqrt(i)). That's 60 degrees when i is 3.

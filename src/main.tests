@@ -1,6 +1,6 @@
 // These tests run the real main on a simulated machine.
 import random
-import server/scenarios { CommandResult, run_command }
+import server/scenarios { CommandResult, run_command, start_command }
 import ./audit
 import ./sheets { Convention, Sheet }
 
@@ -83,6 +83,29 @@ test "a file that's missing or wrong" with scenarios {
     expect run_command("check - 1 1") == refusal("there's no [controller]")
     expect run_command("check - 1 1", input: oven.replace("2,4", "0"))
       == refusal("line 18: gain: can't be 0")
+  })
+}
+
+test "a wrong command line is refused" with scenarios {
+  with_tool(() => {
+    ran = run_command(each("", "tune", "tune oven 40", "optimize oven"))
+    expect ran.exit_code == 2 and ran.stdout == ""
+  })
+}
+
+test "if the report is lost, the exit code doesn't say that settings pass" with scenarios {
+  with_tool(() => {
+    process = start_command("check oven 40 300 20")
+    process.close_output()
+    expect process.wait_for_exit(1s) == 3
+  })
+}
+
+test "a condition's name can't rewrite the report on the terminal" with scenarios {
+  with_tool(() => {
+    input = oven.replace("[condition ", "[condition \u{1b}[2J")
+    ran = run_command("check - {each("40 300 20", "8 300 20")}", input: input)
+    expect ran.stdout.contains("2JPapier") and not ran.stdout.contains("\u{1b}")
   })
 }
 

@@ -41,3 +41,17 @@ test "what is shown reads back the same" (millionths: i32, padding: u8) {
   value = Number.units(millionths)
   expect parse(show(value, :comma, padding % 7)) == value
 }
+
+test "digits mean what they do on paper, with either mark" (whole: u32, fraction: u32, mark: Mark) {
+  count = each(1..=6)
+  digits = Int(fraction) % 10.pow(count)
+  word = "{whole}{mark.symbol}{digits.zero_pad(count)}"
+  millionths = Int(whole) * 1_000_000 + digits * 10.pow(6 - count)
+  if mark is :point and count == 3 and 1 <= whole <= 999 {
+    expect parse(word) fails :ambiguous
+  } else if millionths > 1_000_000_000_000_000 {
+    expect parse(word) fails :too_large
+  } else {
+    expect parse(word).units == millionths and parse("-{word}").units == -millionths
+  }
+}

@@ -41,3 +41,18 @@ test "the noise gain may reach its limit, but not pass it" {
   machine.max_noise_gain = 24.199999
   expect approve(machine, settings) is none
 }
+
+test "a margin that's missed by a millionth is refused" {
+  // The loop exp(-s) / 2s has these margins.
+  (margin, exact, stricter) = each(
+    (margins.Margin.gain, math.pi, 1e-6),
+    (margins.Margin.phase, 90.0 - 0.5.to_degrees(), 1e-6),
+    (margins.Margin.sensitivity, 1.590490, -1e-6),
+  )
+
+  var machine = pi_machine([condition("a", 1.0, [10.0], 1.0)])
+  machine.margins = [Required { margin, value: exact * (1.0 - stricter) }]
+  expect approve(machine, usual) is not none
+  machine.margins = [Required { margin, value: exact * (1.0 + stricter) }]
+  expect approve(machine, usual) is none
+}
