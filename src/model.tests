@@ -170,9 +170,9 @@ fn turn_between(controller: any Response, process: Process, low: Point, high: Po
 }
 
 // Counts unstable poles by adding up the angle of 1 + L over many samples. Returns none if the gain
-// never falls below 1, since the curve then goes around -1 forever.
+// never falls below 1 by more than rounding, since the curve then goes around -1 forever.
 pub fn sampled_count(controller: any Response, process: Process) -> Int? {
-  if open_loop(controller, process, highest).length() >= 1.0 { return none }
+  if open_loop(controller, process, highest).length() > 1.0 - 1e-11 { return none }
   all = points(controller, process)
   first = all[0].value.from_critical_point()
   var angle = first.im.atan2(first.re)

@@ -75,3 +75,17 @@ test "a sweep passes a zone only if the curve stays out of it" {
   expect sweep(circuit, Zone { angle: 1.071 }) is none
   expect sweep(circuit, Zone { radius: 0.629 }) is none
 }
+
+test "a pure dead time's gain that ends within rounding of 1 is inconclusive" {
+  bytes: [u8; 8] = [85, 0, 0, 0, 229, 255, 75, 0]
+  drawn = Drawn {
+    bytes,
+    lag_count: 0,
+    has_derivative: false,
+    has_dead_time: true,
+    shape: :pure_dead_time,
+  }
+
+  expect stability_of(drawn.controller(), drawn.process()) == :inconclusive
+  expect sampled_count(drawn.controller(), drawn.process()) is none
+}
