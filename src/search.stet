@@ -28,6 +28,9 @@ const min_reach = 0.03
 const max_reach = 3.0
 const max_growth = 0.05
 
+// An integral step is coarse if it's at least this share of the setting.
+const coarse_share = 0.01
+
 data Candidate { proportional: Value, integral: Value, derivative: Value, strength: F64 }
 
 fn Candidate.settings(self) -> Settings {
@@ -200,17 +203,37 @@ fn Search.try_jumps(edit self) {
   }
 }
 
-fn candidates(machine: Machine, derivatives: Dial) -> List<Candidate> {
-  var search = Search {
-    machine,
-    zone: margins.zone_of(machine.margins),
-    derivatives,
-    suspects: List.filled_by(machine.conditions.size, at => at),
-  }
-
-  proportionals = machine.controller.proportional.dial
-  search.try_pairs(rungs.across(proportionals, rough_count), rungs.across(derivatives, rough_count))
+// Tries the rough rungs, and closes in on the best of them.
+fn first_search(machine: Machine, derivatives: Dial) -> Search {
+  suspects: List<Size> = List.filled_by(machine.conditions.size, at => at)
+  var search = Search { machine, zone: margins.zone_of(machine.margins), derivatives, suspects }
+  proportionals = rungs.across(machine.controller.proportional.dial, rough_count)
+  search.try_pairs(proportionals, rungs.across(derivatives, rough_count))
   search.refine()
+  search
+}
+
+// On a coarse integral dial many pairs tie, so nothing leads to the few that pass a step further.
+// A search with the finest integral steps does climb there, and this tries the pairs around its
+// peak.
+fn Search.try_finer_peak(edit self) {
+  best = @found.last() else return
+  dial = @machine.controller.integral.dial
+  if F64(dial.step) < coarse_share * F64(best.integral) { return }
+
+  var finer = copy @machine
+  finer.controller.integral.dial =
+    Dial.between(dial.lowest, dial.highest, 0.000001) else panic("any value is a multiple of this")
+  peak = first_search(finer, @derivatives).found.last() else return
+  @try_pairs(
+    rungs.around(@machine.controller.proportional.dial, peak.proportional, 1.01, nearby_count),
+    rungs.around(@derivatives, peak.derivative, 1.01, nearby_count),
+  )
+}
+
+fn candidates(machine: Machine, derivatives: Dial) -> List<Candidate> {
+  var search = first_search(machine, derivatives)
+  proportionals = machine.controller.proportional.dial
 
   // These look for a better peak elsewhere. They're quick now that there's a good answer to beat.
   found_before = search.found.size
@@ -220,6 +243,7 @@ fn candidates(machine: Machine, derivatives: Dial) -> List<Candidate> {
 
   found_on_rungs = search.found.size
   search.try_jumps()
+  search.try_finer_peak()
   if search.found.size > found_on_rungs { search.refine() }
 
   search.found

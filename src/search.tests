@@ -282,6 +282,18 @@ test "settings in the corner between the noise limit and a margin are found" {
   expect strength_found(machine) >= machine.controller.transfer(known).i
 }
 
+test "the few pairs that pass with a coarse integral setting a step further are found" {
+  // Many pairs pass with Ki 0.004, and the rungs and the jumps found none that did better.
+  machine = machine_of(
+    "form = parallel; Kp = 0 to 0.328 step 0.00025; Ki = 0 to 0.034 step 0.0005 /s;"
+      + "Kd = 0 to 0.65 step 0.005 s; filter = ratio 11.739712",
+    "noise gain = 0.718204; peak sensitivity = 1.604851",
+    ["gain = 14.739613; lags = 6.6348 s, 0.25494 s, 0.159707 s, 0.6327 s; dead time = 12.294385 s"],
+  )
+
+  expect strongest(machine)?.settings.integral == 0.0045
+}
+
 test "of equally strong settings, those with no derivative are preferred, if it can be off" {
   // The dials are so short that their strongest Kp and Tn pass with any Tv.
   (range, expected) = each(("0 to 2", Number(0)), ("0 to 0", Number(0)), ("1 to 1", Number(1)))
