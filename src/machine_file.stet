@@ -9,6 +9,10 @@ import ./response { Process }
 import ./sections { Field, Mistake, Section }
 
 fn read_margin(field: Field, margin: Margin) -> Required {
+  claim if succeeds {
+    result.margin == margin and result.value == F64(quantities.exact(field, field.value))
+  }
+
   value = quantities.above(field, if margin is :phase { 0 } else { 1 })
   if margin is :phase and value >= 180.0 { fail field.mistake("has to be below 180") }
   Required { margin, value }
@@ -138,6 +142,11 @@ pub fn parse(bytes: [u8]) -> Machine {
   // Every condition in the file is in the machine, in the file's order.
   claim if succeeds {
     result.conditions.map(condition => condition.name) == condition_names(sections.parse(bytes))
+  }
+
+  // So is every margin that was read.
+  claim if succeeds {
+    identical(result.margins, read_margins(need_section(sections.parse(bytes), "requirements")))
   }
 
   claim if succeeds { noise.is_readable(result.controller) }

@@ -40,8 +40,10 @@ fn tune(machine: Machine) -> Answer {
 
 fn check(machine: Machine, words: [Text]) -> Answer {
   claim if succeeds {
-    result.has_passed
-      == (verdict.approve(machine, typed_settings.parse(machine, words)) is not none)
+    match verdict.approve(machine, typed_settings.parse(machine, words)) {
+      some(approved) => result.has_passed and result.text == report.passed(approved)
+      none => not result.has_passed
+    }
   }
 
   settings = typed_settings.parse(machine, words)
@@ -65,7 +67,8 @@ fn refuse(message: Str) -> u8 { io.report(2, "looptune: {system.unquoted_line(me
 fn main() -> u8 {
   // A script can rely on the exit code: 0 means that settings were approved, and printed in full.
   claim if result == 0 {
-    every run returned answer { answer.has_passed and io.printed() == answer.text.bytes }
+    run returned _
+      and every run returned answer { answer.has_passed and io.printed() == answer.text.bytes }
   }
 
   claim if result == 0 { run never failed }
