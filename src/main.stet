@@ -55,6 +55,14 @@ fn check(machine: Machine, words: [Text]) -> Answer {
 
 fn run(command: Command) -> Answer {
   claim if succeeds and result.has_passed { verdict.approve returned some(_) }
+  claim if succeeds {
+    read_machine returned _ and every read_machine returned machine {
+      match command {
+        :tune(_) => result == tune(machine)
+        :check(_, settings) => result == check(machine, settings)
+      }
+    }
+  }
 
   match command {
     :tune(file) => tune(read_machine(file))
