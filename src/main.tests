@@ -217,3 +217,27 @@ test "what tune prints for a generated file is safe by the model" (
     }
   })
 }
+
+test "a token derivative doesn't let a high gain past the noise limit" with scenarios {
+  // Within a second of a jump of one unit, Kp 12,4 moves the output by 12,4 percent.
+  input = """
+    [controller]
+    form = series
+    Kp = 0,1 to 100 step 0,1
+    Tn = 1 to 9999 step 1 s
+    Tv = 0 to 999 step 0,01 s
+    filter = 0,2 s
+    [requirements]
+    peak sensitivity = 1,6
+    noise gain = 1
+    [condition A]
+    gain = 1
+    lags = 10 min, 10 s
+    dead time = 10 s
+    """
+  with_tool(() => {
+    checked = run_command("check - 12,4 91 0,01", input: input)
+    expect checked.exit_code == 1 and checked.stdout.contains("is 12,37, above the limit of 1.")
+    expect run_command("tune -", input: input).stdout.contains("Kp = 1,0\n")
+  })
+}
