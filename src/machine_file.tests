@@ -127,3 +127,23 @@ test "every form, symbol and unit gives the loop that the manual's formula does"
     }
   }
 }
+
+test "at no frequency is noise amplified by more than the noise gain and the integral action" (
+  convention: Convention,
+  seed: u64,
+) {
+  var rng = random.new(seed)
+  var sheet = Sheet.draw(edit rng, Convention { ..convention, form: each(Layout.all) })
+
+  // The filter's time, the derivative time and the integral time may come in any order.
+  sheet.filter = min(sheet.filter * each(1, 10, 100), 1_000_000_000_000_000)
+  machine = parse(sheet.text())
+  values = sheet.draw_values(edit rng, reach: 30.0)
+  settings = typed_settings.parse(machine, values.map(value => sheet.spell(value)))
+  (transfer, pid) = (machine.controller.transfer(settings), sheet.pid(values))
+  for byte in 0..=255 {
+    omega = spread(u8(byte), 1e-6, 1e6)
+    allowed = transfer.noise_gain() + transfer.i / omega
+    expect pid.response(omega).length() <= allowed * (1.0 + 1e-9)
+  }
+}

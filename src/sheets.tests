@@ -279,11 +279,12 @@ pub fn Sheet.draw(edit rng: Rng, convention: Convention) -> Sheet {
   }
 }
 
-// Values that can be keyed in, near enough to the usual ones that they pass about as often as not.
-pub fn Sheet.draw_values(self, edit rng: Rng) -> List<Int> {
+// Values that can be keyed in, within a factor of `reach` of the usual ones. By default they pass
+// about as often as not.
+pub fn Sheet.draw_values(self, edit rng: Rng, reach: F64 = 3.4) -> List<Int> {
   @knobs.map(knob => {
     if knob.allows(0) and rng.chance(0.2) { return 0 }
-    steps = positive(knob.usual * between(edit rng, 0.3, 3.0)) / knob.step
+    steps = positive(knob.usual * between(edit rng, 1.0 / reach, reach)) / knob.step
     (steps * knob.step).clamp(knob.least(), knob.most())
   })
 }
