@@ -3,9 +3,9 @@
 ## Open questions
 - **Which margins are "required"?** SPEC.md names none. The machine's file has to state a maximum
   sensitivity, or both a gain and a phase margin, and may state all three. There are no defaults.
-- **What does "limits noise" measure?** Here it's the controller's high-frequency gain: how far the
-  output jumps when the measurement jumps by one unit. It's not the peak of the closed loop's
-  response to noise.
+- **What does "limits noise" measure?** Here it's how far the controller's output moves when the
+  measurement jumps by one unit, at once or as the filter settles, apart from the integral action's
+  ramp. It's not the peak of the closed loop's response to noise.
 - **Should the text be German?** It's English, like SPEC.md, with the German symbols (Xp, Tn, Tv)
   and decimal commas.
 - **Do any loops integrate or resonate,** as a dancer roll or a springy web may? SPEC.md has only a

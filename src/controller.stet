@@ -142,6 +142,10 @@ pub fn Controller.transfer_of(self, terms: Terms) -> Transfer {
 pub fn Controller.transfer(self, settings: Settings) -> Transfer { @transfer_of(@terms(settings)) }
 
 // The gain at high frequencies, which is how far the output jumps if the measurement jumps by 1.
-pub fn Transfer.noise_gain(self) -> F64 {
+pub fn Transfer.jump(self) -> F64 {
   if @d == 0.0 { @p } else { @d / @filter }
 }
+
+// The furthest that the output then moves, apart from the integral action's ramp. It goes steadily
+// from its jump to where the filter settles, and in the series form that can be much further.
+pub fn Transfer.noise_gain(self) -> F64 { max(@jump(), @p - @i * @filter) }

@@ -72,6 +72,7 @@ test "the noise gain" {
     (Form.series, Filter.ratio(10.0), Number(20), 30.0),
     (Form.parallel, Filter.seconds(4.0), Number(20), 8.0),
     (Form.series, Filter.seconds(4.0), Number(0), 3.0),
+    (Form.series, Filter.seconds(4.0), Number(1), 2.91),
   )
 
   settings = Settings { proportional: 3, integral: 100, derivative }

@@ -128,7 +128,7 @@ pub fn routh_count(controller: Transfer, process: Process) -> Int {
 }
 
 // These frequencies are far beyond all that matters of an oven or a tension loop.
-const lowest = 1e-12
+pub const lowest = 1e-12
 pub const highest = 1e12
 
 // Once the dead time has turned the curve this far, its gain hardly changes in one turn. So each

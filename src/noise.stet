@@ -1,5 +1,5 @@
 // Only proofs. They show that the noise limit bounds the jump that the controller's manual gives,
-// in every form and unit. The program gets its noise gain another way, from the Transfer.
+// in every form and unit. The program gets that jump another way, from the Transfer.
 import ./controller { Controller, Entry, Filter, Settings, Terms }
 import ./verdict { Approved }
 
@@ -68,14 +68,11 @@ proof fn forms_agree(controller: Controller, terms: Terms) {
   require is_readable(controller), is_moderate(terms.gain), 1e-14 <= terms.rate <= 1e14
   require terms.time == 0.0 or (controller.derivative is not none and is_moderate(terms.time))
 
-  claim is_near(
-    controller.transfer_of(terms).noise_gain(),
-    jump(controller, terms.gain, terms.time),
-  )
+  claim is_near(controller.transfer_of(terms).jump(), jump(controller, terms.gain, terms.time))
 
   // The prover follows the rounding of just one formula at a time.
   spec agrees =
-    is_near(controller.transfer_of(terms).noise_gain(), jump(controller, terms.gain, terms.time))
+    is_near(controller.transfer_of(terms).jump(), jump(controller, terms.gain, terms.time))
   prove if terms.time == 0.0 { agrees }
   prove if terms.time > 0.0 and controller.form is :ideal and has_ratio(controller) { agrees }
   prove if terms.time > 0.0 and controller.form is :ideal and not has_ratio(controller) { agrees }

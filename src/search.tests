@@ -254,11 +254,11 @@ test "a coarse step that passes only far from the best on the rungs is found" {
 }
 
 test "a second peak that passes only in a narrow window of the band is found" {
-  // The rungs alone gave Xp 0.62, Tn 1 and Tv 0.15. In the series form, Tn and Tv can trade places.
+  // The first is near Xp 0.62, Tn 1 and Tv 0.15. In the series form, Tn and Tv can trade places.
   machine = machine_of(
     "form = series; Xp = 0 to 17.16 step 0.01 °C; Tn = 0 to 8.58 step 0.02 min;"
       + "Tv = 0 to 2.74 step 0.05 min; filter = 0.160107 min",
-    "noise gain = 152; gain margin = 2.237937; phase margin = 48.188613; peak sensitivity = 1.805869",
+    "noise gain = 170; gain margin = 2.237937; phase margin = 48.188613; peak sensitivity = 1.805869",
     [
       "gain = 0.053721; lags = 222.277985 s; dead time = 10.064689 s",
       "gain = 0.055201; lags = 363.677179 s; dead time = 0.002721 h",
@@ -266,6 +266,7 @@ test "a second peak that passes only in a narrow window of the band is found" {
   )
 
   known = Settings { proportional: 4.35, integral: 0.14, derivative: 1.05 }
+  expect verdict.approve(machine, known) is not none
   expect strength_found(machine) >= machine.controller.transfer(known).i
 }
 

@@ -1,7 +1,7 @@
 // Generated machines, as a technician would write them down. What the file's text means is worked
 // out here from README.md alone, so nothing in this file may call the program.
 import random { Rng }
-import ./model { Complex, Response, highest, spread }
+import ./model { Complex, Response, highest, lowest, spread }
 import ./response { Process }
 
 pub table Unit | seconds: F64 {
@@ -43,7 +43,8 @@ pub Pid is Response {
   }
 }
 
-pub fn Pid.noise_gain(self) -> F64 { @response(highest).length() }
+// The response's real part leaves out the integral action's ramp.
+pub fn Pid.noise_gain(self) -> F64 { max(@response(highest).length(), @response(lowest).re) }
 
 // One of the controller's settings. Its numbers are in millionths, and `usual` suits the process.
 pub data Knob { label: Text, unit: Text, from: Int, to: Int, step: Int, usual: F64 }
