@@ -241,3 +241,11 @@ test "a token derivative doesn't let a high gain past the noise limit" with scen
     expect run_command("tune -", input: input).stdout.contains("Kp = 1,0\n")
   })
 }
+
+test "with decimal commas, check doesn't take 1.200 for 1,2" with scenarios {
+  input = oven.replace("Tv = 0 to 999 step 1 s", "Tv = 0 to 9999 step 0,001 s")
+  with_tool(() => {
+    expect run_command("check - 40 300 1.200", input: input).stderr.contains("could mean thousands")
+    expect run_command("check - 40 300 1,200", input: input).stdout.contains("Tv = 1,200 s\n")
+  })
+}
