@@ -37,7 +37,8 @@
 - When no settings are found, the report evaluates the controller's weakest ones, and prints none.
 - Numbers have at most six decimal places, and go up to a billion. They're never rounded to fit.
 - A number such as 1.200 is refused, since it may mean 1200, and so is a file with both decimal
-  commas and points. `check` accepts 1.200 for a setting whose step has three decimal places.
+  commas and points. `check` accepts 1.200 only if the file has decimal points and the setting's
+  step has three decimal places.
 - Lags need commas between them. `4 min 30 s` is refused, since it may mean one lag or two.
 - The report has decimal commas if the file has any.
 - Unknown or repeated keys and sections are refused. So are gains of 0 or of both signs, and a

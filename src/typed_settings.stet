@@ -8,8 +8,9 @@ pub data Refusal { message: Text }
 fn read_value(entry: Entry, word: Str, mark: Mark) -> Number {
   dial = entry.dial
 
-  // With a step in thousandths, 1.125 is how the setting is printed, and doesn't mean 1125.
-  spelled = if number.places(dial.step) == 3 { word.replace(".", ",") } else { "{word}" }
+  // Where 1.125 is how the setting is printed, it doesn't mean 1125.
+  is_as_printed = mark is :point and number.places(dial.step) == 3
+  spelled = if is_as_printed { word.replace(".", ",") } else { "{word}" }
   value = number.parse(spelled) catch problem {
     fail Refusal { message: "{entry.symbol.label}: \"{word}\" {problem.message}" }
   }
