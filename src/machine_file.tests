@@ -147,3 +147,8 @@ test "at no frequency is noise amplified by more than the noise gain and the int
     expect pid.response(omega).length() <= allowed * (1.0 + 1e-9)
   }
 }
+
+test "a word processor's line break doesn't hide a condition in a comment" {
+  pasted = ["# new", "[condition X]", "gain = 20", "lags = 1 min", "dead time = 1 min"]
+  expect parse(oven + pasted.join("\u{2028}")).conditions.size == 4
+}
