@@ -40,8 +40,16 @@ test "keys are found in any case, and unknown or missing ones are named" {
 
 test "a comment ends with its line, however the line ends" {
   lines = ["[a] # first", "gain = 1 # measured", "# second", "[b]", "gain = 2"]
-  expect parse(lines.join(each("\n", "\r\n", "\r"))) == [
+
+  // These are all of Unicode's mandatory line breaks (UAX #14).
+  ending = each("\n", "\r\n", "\r", "\u{b}", "\u{c}", "\u{85}", "\u{2028}", "\u{2029}")
+  expect parse(lines.join(ending)) == [
     Section { line: 1, title: "a", fields: [Field { line: 2, key: "gain", value: "1" }] },
     Section { line: 4, title: "b", fields: [Field { line: 5, key: "gain", value: "2" }] },
   ]
+}
+
+test "an older Windows editor's ellipsis doesn't end a comment" {
+  ellipsis: List<u8> = [0x85]
+  expect parse(concat(["[a] # was", ellipsis, " gain = 1"])) == [Section { line: 1, title: "a" }]
 }
