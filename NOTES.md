@@ -44,4 +44,5 @@
 - Unknown or repeated keys and sections are refused. So are gains of 0 or of both signs, and a
   condition with neither a lag nor a dead time.
 - `check` refuses a value that can't be keyed in, and doesn't round it.
-- A file that isn't UTF-8 is read as Latin-1. A line ends with LF, CR LF or a lone CR.
+- A file that isn't UTF-8 is read as Latin-1. A line ends with LF, CR LF, a lone CR or any other
+  of Unicode's line breaks.

@@ -31,19 +31,23 @@ pub fn Section.allow_only(self, keys: [Str]) {
   }
 }
 
-// Older Windows editors save umlauts in a code page that agrees with Latin-1 on them.
+// Older Windows editors save umlauts in a code page that agrees with Latin-1 on them. There 0x85 is
+// an ellipsis, so it's a line break only in UTF-8.
 fn decode(bytes: [u8]) -> Text {
-  if bytes.utf8() is some(text) { text.trim_prefix("\u{feff}") } else { Text.from_latin1(bytes) }
+  text = bytes.utf8() else return Text.from_latin1(bytes)
+  text.trim_prefix("\u{feff}").replace("\u{85}", "\n")
 }
+
+// An editor may show any of these as a line's end, so a comment mustn't swallow what follows one.
+const line_breaks: List<Text> = ["\r\n", "\r", "\u{b}", "\u{c}", "\u{2028}", "\u{2029}"]
 
 fn without_comment(text: Str) -> Str { text.cut('#').0.trim() }
 fn single_spaced(text: Str) -> Text { text.words().list().join(" ") }
 
 pub fn parse(bytes: [u8]) -> List<Section> {
   var sections = List<Section>()
-
-  // Editors show a lone CR as a line's end, so a comment mustn't swallow what follows one.
-  text = decode(bytes).replace("\r\n", "\n").replace("\r", "\n")
+  var text = decode(bytes)
+  for line_break in line_breaks { text = text.replace(line_break, "\n") }
   for index, written in text.lines() {
     line = index + 1
     content = without_comment(written)
