@@ -1,3 +1,4 @@
+import ./controller { Derivative }
 import ./margins { Required }
 import ./samples { condition, entry, pi_machine }
 
@@ -44,4 +45,30 @@ test "what stops each setting" {
   machine.controller.integral = entry(:tn, 9, 99, 1)
   expect obstacle(approved(machine, usual), 0) is some(:noise)
   expect obstacle(approved(machine, usual), 1) is some(:end_of_range)
+}
+
+// As the integral action grows, the slow condition's phase margin dips, and recovers once the
+// crossover reaches the derivative.
+fn dipping_machine(lag: F64, phase_margin: F64) -> Machine {
+  var machine =
+    pi_machine([condition("quick", 1.0, [10.0], 2.0), condition("slow", 1.0, [lag], 0.0)])
+  machine.controller.form = :series
+  machine.controller.proportional = entry(:kp, 0.0001, 1, 0.0001)
+  machine.controller.derivative = Derivative { entry: entry(:tv, 0, 99, 1), filter: :ratio(10.0) }
+  machine.margins = [
+    Required { margin: :gain, value: 2.0 },
+    Required { margin: :phase, value: phase_margin },
+  ]
+  machine
+}
+
+test "a condition that fails first is limiting, even if it recovers with more integral action" {
+  machine = dipping_machine(100.0, 33.5)
+  limit = limiting_condition(approved(machine, Settings {
+    proportional: 0.01,
+    integral: 1,
+    derivative: 10,
+  }))
+
+  expect limit.failure.condition.name == "slow"
 }
