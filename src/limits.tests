@@ -1,5 +1,7 @@
 import ./controller { Derivative }
 import ./margins { Required }
+import ./model { spread }
+import ./number { Number }
 import ./samples { condition, entry, pi_machine }
 
 fn approved(machine: Machine, settings: Settings) -> Approved {
@@ -71,4 +73,27 @@ test "a condition that fails first is limiting, even if it recovers with more in
   }))
 
   expect limit.failure.condition.name == "slow"
+}
+
+test "no condition fails with less growth, wherever a margin dips" (bytes: [u8; 2]) {
+  lag = spread(bytes[0], 100.0, 1000.0)
+  settings = Settings { proportional: 0.01, integral: Number(10 + Int(bytes[1])), derivative: 10 }
+  loose = dipping_machine(lag, 1.0)
+  start = approved(loose, settings)
+  growths = List.filled_by(1000, at => 1.01.powi(at) - 1.0)
+
+  // The margin that's required is a little above the bottom of the dip.
+  var bottom = 180.0
+  for at in 0..growths.size by 10 {
+    if limit_at(start, growths[at]) is not none { break }
+    circuit = loose.conditions[1].under(grown(start, growths[at]))
+    bottom = min(bottom, margins.measure(circuit, :phase) else panic("the loop is stable"))
+  }
+
+  machine = dipping_machine(lag, bottom + 0.15)
+  tight = approved(machine, settings)
+  limit = limiting_condition(tight)
+  for growth in growths {
+    if growth < limit.growth * 0.999 { expect limit_at(tight, growth) is none }
+  }
 }
