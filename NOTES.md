@@ -28,7 +28,8 @@
 - Integral action is measured as the controller's integral gain, Kp/Tn or Ki. The search ignores
   improvements of less than 0.01%. Of equally strong settings, it prefers ones with no derivative.
 - The limiting condition is the one that fails first as the integral action alone grows, regardless
-  of entry steps. In a tie, it's the first in the file.
+  of entry steps. In a tie, it's the first in the file. A failure can be overlooked if it's over
+  again within 2% more integral action.
 - A derivative of 0 turns off its filter too. The proportional and integral settings are never 0,
   even if their range starts there.
 - Margins are shown rounded to the safe side. A gain margin or a sensitivity above 100 is "> 100".

@@ -3,6 +3,10 @@ import ./controller { Settings, Terms, Transfer }
 import ./machine { Condition, Machine }
 import ./verdict { Approved, Fault }
 
+// A condition can fail, and then pass again with more integral action. So the action grows by at
+// most this share between tries.
+const max_stride = 0.02
+
 pub data Failure { condition: read Condition, fault: Fault }
 
 // The condition that fails first as the integral action grows, here by the share `growth`.
@@ -56,7 +60,7 @@ pub fn limiting_condition(approved: Approved) -> Limit {
   var kept = 0.0, missed = 1e-4
   while limit_at(approved, missed) is none {
     kept = missed
-    missed *= 2.0
+    missed += min(missed, max_stride * (1.0 + missed))
   }
 
   for _ in 0..12 {
