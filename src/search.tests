@@ -308,3 +308,25 @@ test "of equally strong settings, those with no derivative are preferred, if it 
   expect strongest(machine)?.settings
     == Settings { proportional: 2, integral: 100, derivative: expected }
 }
+
+test "settings are found if only a few neighboring bands pass" {
+  machine = machine_of(
+    "form = parallel; Xp = 1 to 999 step 1 K; Ki = 0 to 100 step 0.001 /s;"
+      + "Kd = 0 to 999 step 1 s; filter = 0.38 s",
+    "noise gain = 4.89; gain margin = 5.72; phase margin = 90.7; peak sensitivity = 1.23",
+    ["gain = 0.48; lags = 260 s; dead time = 330 s"],
+  )
+
+  expect strongest(machine)?.settings.integral == 0.001
+}
+
+test "a narrow window of integral settings far above the rest is found" {
+  machine = machine_of(
+    "form = parallel; Kp = 0 to 100 step 0.1; Ki = 0 to 10 step 0.01 /s;"
+      + "Kd = 0 to 100 step 0.01 s; filter = 0.0025 s",
+    "noise gain = 41; gain margin = 6.4; phase margin = 43.1; peak sensitivity = 1.45",
+    ["gain = 14; lags = 0.77 s, 0.011 s, 0.022 s; dead time = 0.075 s"],
+  )
+
+  expect strongest(machine)?.settings.integral == 0.47
+}
