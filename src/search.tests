@@ -7,6 +7,7 @@ import ./model { Drawn, sampled_count, sampled_margins, spread }
 import ./number { Number }
 import ./samples { condition, entry, pi_machine }
 import ./sheets { Convention, Sheet }
+import ./typed_settings
 
 // A generated machine, whose second condition is the first with another gain and dead time.
 data DrawnMachine {
@@ -329,4 +330,43 @@ test "a narrow window of integral settings far above the rest is found" {
   )
 
   expect strongest(machine)?.settings.integral == 0.47
+}
+
+// Requires just less than what these settings achieve, so that few others pass.
+fn fitted_to(take machine: Machine, settings: Settings) -> Machine? {
+  transfer = machine.controller.transfer(settings)
+  if machine.conditions.any(each => sampled_count(transfer, each.process) != 0) { return none }
+  figures = machine.conditions.map(each => sampled_margins(transfer, each.process))
+  machine.max_noise_gain = transfer.noise_gain() * 1.001
+  for edit required in machine.margins {
+    required.value = match required.margin {
+      :gain => (try figures.map(each => min(each.gain_margin, 100.0)).min()).pow(0.999)
+      :phase => (try figures.map(each => each.phase_margin).min()) * 0.999
+      :sensitivity => (try figures.map(each => each.sensitivity).max()) * 1.001
+    }
+  }
+
+  machine
+}
+
+test "settings that are known to pass don't beat the answer by 1%, however few others do" (
+  convention: Convention,
+  seed: u64,
+  is_weakest_integral: Bool,
+) {
+  set_time_limit(120s)
+  var rng = random.new(seed)
+  var sheet = Sheet.draw(edit rng, convention)
+  values = sheet.draw_values(edit rng)
+  for edit product in sheet.products { product.gain = product.gain.abs() }  // As the model needs.
+  if is_weakest_integral {
+    edit knob = sheet.knobs[1]
+    if knob.is_inverse() { knob.to = values[1] } else { knob.from = values[1] }
+  }
+
+  written = machine_file.parse(sheet.text())
+  known = typed_settings.parse(written, values.map(value => sheet.spell(value)))
+  machine = fitted_to(written, known) else return
+  expect verdict.approve(machine, known) is not none
+  expect machine.controller.transfer(known).i < strength_found(machine) * 1.01
 }
