@@ -1,5 +1,5 @@
 import ./controller { Transfer }
-import ./model { Drawn, routh_count, sampled_count }
+import ./model { Drawn, routh_count, sampled_count, spread }
 import ./response { Process }
 
 fn with_poles(poles: Int) -> Stability {
@@ -88,4 +88,20 @@ test "a pure dead time's gain that ends within rounding of 1 is inconclusive" {
 
   expect stability_of(drawn.controller(), drawn.process()) == :inconclusive
   expect sampled_count(drawn.controller(), drawn.process()) is none
+}
+
+test "a pure dead time is stable if the filter takes its gain below 1 in time" {
+  process = Process { gain: 0.55, lags: [], dead_time: 7.0 }
+  expect stability_of(Transfer { p: 3.4, i: 0.046, d: 6.6, filter: 16.0 }, process) == :stable
+}
+
+test "the count is that of dense samples, with a filter longer than the derivative" (
+  drawn: Drawn,
+  stretch: u8,
+) {
+  usual = drawn.controller()
+  controller = Transfer { ..usual, filter: usual.filter * spread(stretch, 10.0, 1000.0) }
+  count = sampled_count(controller, drawn.process())
+  expect stability_of(controller, drawn.process())
+    == (count.map(poles => with_poles(poles)) else :inconclusive)
 }
