@@ -35,6 +35,17 @@ fn distance(min_gain: F64, max_gain: F64, angle: F64) -> F64 {
 fn Zone.min_gain(self) -> F64 { min(1.0 / @gain_factor, 1.0 - @radius) }
 fn Zone.max_gain(self) -> F64 { max(@gain_factor, 1.0 + @radius) }
 
+// About what's left of the zone if the curve may be off by this share of its gain, or by this many
+// radians. It only guides the search.
+pub fn Zone.shrunk(self, amount: F64) -> Zone {
+  side_gain = (1.0 - @radius * @radius).sqrt()  // Where a ray from the origin grazes the disk.
+  Zone {
+    gain_factor: max(@gain_factor / amount.exp(), 1.0),
+    angle: max(@angle - amount, 0.0),
+    radius: max(@radius - amount * side_gain, 0.0),
+  }
+}
+
 fn Zone.is_missed_by(self, band: Bounds) -> Bool {
   if band.max_gain < @min_gain() or band.min_gain > @max_gain() { return true }
 

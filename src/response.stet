@@ -77,7 +77,7 @@ pub fn Loop.max_gain_above(self, omega: F64) -> F64 {
   Transfer { p, i, d, filter } = @controller
 
   // At a higher frequency w, the controller's squared gain is at most this fraction with w in its
-  // d and filter parts. That moves steadily from its value here to the square of the noise gain.
+  // d and filter parts. That moves steadily from its value here to the square of the jump.
   square = (p * p + (i / omega) * (i / omega) + (d * omega) * (d * omega)) / damping(filter, omega)
-  max(square.sqrt(), @controller.noise_gain()) * @process.gain_at(omega) * (1.0 + slack)
+  max(square.sqrt(), @controller.jump()) * @process.gain_at(omega) * (1.0 + slack)
 }

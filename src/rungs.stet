@@ -1,6 +1,5 @@
 // Picks the values of a dial that a search tries. They're spaced by ratio, since that's how a
 // setting acts, but are always on the dial's steps.
-import random { Rng }
 import ./dial { Dial, Value }
 
 // The dial's next value that's about `ratio` times this one, and at least a step away.
@@ -39,11 +38,4 @@ pub fn around(dial: Dial, center: Value, ratio: F64, count: Size) -> List<Value>
   }
 
   values
-}
-
-// A random value whose logarithm is within about `reach` of the center's.
-pub fn jump(dial: Dial, center: Value, reach: F64, edit rng: Rng) -> Value {
-  wanted = F64(center) * (reach * (2.0 * rng.float() - 1.0)).exp()
-  position = (wanted - F64(dial.lowest)) / F64(dial.step)
-  dial.value_at(position.round().to_int_clamped(0, dial.last_position()))
 }

@@ -1,5 +1,3 @@
-import random
-
 fn dial_of(from: Value, to: Value, step: dial.Step) -> Dial {
   Dial.between(from, to, step) else panic("the range holds a step")
 }
@@ -17,12 +15,4 @@ test "a long dial is crossed by ratio, from end to end" {
 test "neighbors are at least a step apart, and stop at the dial's ends" {
   expect around(dial_of(1, 100, 1), 2, 1.01, 2) == [2, 3, 4, 1]
   expect around(dial_of(1, 100, 1), 40, 2.0, 3) == [40, 80, 100, 20, 10, 5]
-}
-
-test "a jump stays on the dial, and within its reach of the center" (seed: u64) {
-  var rng = random.new(seed)
-  dial = dial_of(30, 1000, 2)
-  values = List.filled_by(500, _ => jump(dial, 40, 2.0.ln(), edit rng))
-  expect values.all(value => dial.allows(value) and value <= 80)
-  expect values.has(30) and values.any(value => value > 70)
 }

@@ -3,10 +3,13 @@
 // For a pair of proportional and derivative settings, it mostly asks whether the weakest integral
 // setting that would beat the best so far passes. That's one short sweep for most pairs. It also
 // finds pairs that pass only with a strong integral action, which is common near the optimum.
-import random
-import ./controller { Settings }
+//
+// Settings that pass only on a small island can lie between those pairs. So it ends by dividing all
+// the stronger settings into blocks, and halving each block that comes near to passing.
+import ./blocks { Block }
+import ./controller { Settings, Transfer }
 import ./dial { Dial, Value }
-import ./machine { Machine }
+import ./machine { Condition, Machine }
 import ./margins
 import ./nyquist { Zone }
 import ./rungs
@@ -15,21 +18,20 @@ import ./verdict { Approved }
 // An improvement has to be by at least this share.
 const resolution = 1e-4
 
-// How many values of each dial are tried: first and last over its whole range, and in between to
+// How many values of each dial are tried: in two passes over its whole range, and then to
 // each side of the best so far.
 const rough_count = 24
 const fine_count = 150
 const nearby_count = 30
 
-// A jump changes the logarithms of two settings by up to its reach, and then the third is set to
-// beat the best so far by a share of up to `max_growth`. Long jumps and small shares are commonest.
-const jump_count = 10_000
-const min_reach = 0.03
-const max_reach = 3.0
-const max_growth = 0.05
+// Blocks are only searched for an improvement by this share, since there are so many near the best.
+const block_resolution = 0.009
 
-// An integral step is coarse if it's at least this share of the setting.
-const coarse_share = 0.01
+// A block's center says too little about a block with a longer reach, so that's always halved.
+const max_block_reach = 0.5
+
+// If a whole region comes near to passing, the halving stops after this many blocks.
+const max_blocks = 50_000
 
 data Candidate { proportional: Value, integral: Value, derivative: Value, strength: F64 }
 
@@ -46,15 +48,21 @@ type Search {
   suspects: List<Size>,
 }
 
+fn falls_short(condition: Condition, transfer: Transfer, zone: Zone) -> Bool {
+  nyquist.sweep(condition.under(transfer), zone) != 0
+}
+
+fn Search.any_condition(edit self, is_failing: fn(Condition) -> Bool) -> Bool {
+  rank = @suspects.find_where(at => is_failing(@machine.conditions[at])) else return false
+  @suspects.insert(0, @suspects.remove(rank))
+  true
+}
+
 fn Search.passes(edit self, settings: Settings) -> Bool {
   transfer = @machine.controller.transfer(settings)
-  if not @machine.allows_noise_of(transfer) { return false }
-  rank = @suspects.find_where(at => {
-    nyquist.sweep(@machine.conditions[at].under(transfer), @zone) != 0
-  }) else return true
-
-  @suspects.insert(0, @suspects.remove(rank))
-  false
+  zone = @zone
+  @machine.allows_noise_of(transfer)
+    and not @any_condition(condition => falls_short(condition, transfer, zone))
 }
 
 fn Search.candidate(self, proportional: Value, integral: Value, derivative: Value) -> Candidate {
@@ -95,30 +103,6 @@ fn Search.with_integral(self, proportional: Value, derivative: Value, growth: F6
   @candidate(proportional, integral, derivative)
 }
 
-// Adds the weakest proportional setting that does.
-fn Search.with_proportional(self, integral: Value, derivative: Value, growth: F64) -> Candidate? {
-  (entry, target) = (@machine.controller.proportional, @target(growth))
-  proportional = try first_value(entry.dial, entry.symbol.is_inverse, value => {
-    @candidate(value, integral, derivative).strength >= target
-  })
-
-  @candidate(proportional, integral, derivative)
-}
-
-fn Search.is_quiet(self, candidate: Candidate) -> Bool {
-  @machine.allows_noise_of(@machine.controller.transfer(candidate.settings()))
-}
-
-// Shortens the derivative to the noise limit, since that's where many an optimum lies.
-fn Search.quieted(self, candidate: Candidate) -> Candidate? {
-  if @is_quiet(candidate) { return candidate }
-  derivative = try first_value(@derivatives, true, value => {
-    @is_quiet(Candidate { ..candidate, derivative: value })
-  })
-
-  Candidate { ..candidate, derivative }
-}
-
 fn Search.beats_best(edit self, proportional: Value, derivative: Value, growth: F64) -> Bool {
   @with_integral(proportional, derivative, growth) is some(candidate) and @adopts(candidate)
 }
@@ -140,23 +124,6 @@ fn Search.try_pairs(edit self, proportionals: [Value], derivatives: [Value]) {
   }
 }
 
-// A pair may pass only in a narrow window of integral settings that's well above the best so far,
-// and `try_pairs` would miss that.
-fn Search.try_triples(edit self) {
-  integrals = rungs.across(@machine.controller.integral.dial, fine_count)
-  derivatives = rungs.across(@derivatives, rough_count)
-  for proportional in rungs.across(@machine.controller.proportional.dial, rough_count) {
-    for derivative in derivatives {
-      for integral in integrals {
-        candidate = @candidate(proportional, integral, derivative)
-        if candidate.strength >= @target(resolution) and @passes(candidate.settings()) {
-          @found.push(candidate)
-        }
-      }
-    }
-  }
-}
-
 // Closes in on the best so far, with ever finer spacing.
 fn Search.refine(edit self) {
   dial = @machine.controller.proportional.dial
@@ -173,77 +140,73 @@ fn Search.refine(edit self) {
   }
 }
 
-// With coarse steps, stronger settings may pass only on an island that lies between the rungs.
-// Jumps of all sizes from the best so far don't keep to any rungs. The seed is fixed, so the answer
-// is too.
-fn Search.try_jumps(edit self) {
+// A block that's yet to be tried, with the strength of its strongest settings.
+data Lead { strength: F64, reach: F64, block: Block }
+
+// Returns none if all of the block is too noisy.
+fn Search.lead(self, block: Block) -> Lead? {
+  corners = block.corners(@machine.controller)
+  if not corners.any(corner => @machine.allows_noise_of(corner)) { return none }
+  Lead { strength: try corners.map(corner => corner.i).max(), reach: block.reach(), block }
+}
+
+fn comes_first(a: Lead, b: Lead) -> Bool { (a.strength, a.reach) > (b.strength, b.reach) }
+
+// Whether one condition misses one margin at all of a block's corners, and by more than the block's
+// reach at its center. The center alone won't do: a margin changes quickly where the curve crosses
+// the axis or the unit circle at a shallow angle.
+fn Search.is_hopeless(edit self, block: Block) -> Bool {
+  center = block.center(@machine.controller)
+  corners = block.corners(@machine.controller)
+  zones = @machine.margins.map(required => margins.zone_of([required]))
+  whole_zone = @zone
+
+  // Where the integral and the derivative action cancel, a change in either counts for more.
+  reach = block.reach() * max((center.i * center.d).sqrt() / center.p, 1.0)
+  @any_condition(condition => {
+    falls_short(condition, center, whole_zone.shrunk(reach)) and zones.any(zone => {
+      falls_short(condition, center, zone.shrunk(reach))
+        and corners.all(corner => falls_short(condition, corner, zone))
+    })
+  })
+}
+
+// Goes from the strongest settings down, until no block is left that could beat the best.
+fn Search.try_blocks(edit self) {
   controller = @machine.controller
-  var rng = random.new(0)
-  for _ in 0..jump_count {
-    best = @found.last() else return
-    reach = max_reach * (min_reach / max_reach).pow(rng.float().powi(2))
-    growth = resolution + max_growth * rng.float().powi(4)
-
-    // If many derivatives tie, the best has the shortest, which says little about where to look.
-    derivative = if rng.chance(0.5) {
-      rungs.jump(@derivatives, best.derivative, reach, edit rng)
-    } else {
-      @derivatives.value_at(rng.below(@derivatives.last_position() + 1))
+  whole = Block { parts: [controller.proportional.dial, controller.integral.dial, @derivatives] }
+  first = @lead(whole) else return
+  var leads = Heap.of([first], comes_first)
+  for _ in 0..max_blocks {
+    Lead { strength, reach, block } = leads.pop(comes_first) else return
+    if strength < @target(block_resolution) { return }
+    if reach < max_block_reach {
+      if @is_hopeless(block) { continue }
+      [proportional, integral, derivative] = block.middle()
+      candidate = @candidate(proportional, integral, derivative)
+      if candidate.strength >= @target(block_resolution) { _ = @adopts(candidate) }
     }
 
-    landed = if controller.form is :parallel or rng.chance(0.5) {
-      proportional = rungs.jump(controller.proportional.dial, best.proportional, reach, edit rng)
-      @with_integral(proportional, derivative, growth)
-    } else {
-      integral = rungs.jump(controller.integral.dial, best.integral, reach, edit rng)
-      @with_proportional(integral, derivative, growth)
+    for half in block.halves() {
+      if @lead(half) is some(lead) { leads.push(lead, comes_first) }
     }
-
-    if landed is some(candidate) and @quieted(candidate) is some(quiet) { _ = @adopts(quiet) }
   }
 }
 
-// Tries the rough rungs, and closes in on the best of them.
-fn first_search(machine: Machine, derivatives: Dial) -> Search {
+fn candidates(machine: Machine, derivatives: Dial) -> List<Candidate> {
   suspects: List<Size> = List.filled_by(machine.conditions.size, at => at)
   var search = Search { machine, zone: margins.zone_of(machine.margins), derivatives, suspects }
-  proportionals = rungs.across(machine.controller.proportional.dial, rough_count)
-  search.try_pairs(proportionals, rungs.across(derivatives, rough_count))
-  search.refine()
-  search
-}
-
-// On a coarse integral dial many pairs tie, so nothing leads to the few that pass a step further.
-// A search with the finest integral steps does climb there, and this tries the pairs around its
-// peak.
-fn Search.try_finer_peak(edit self) {
-  best = @found.last() else return
-  dial = @machine.controller.integral.dial
-  if F64(dial.step) < coarse_share * F64(best.integral) { return }
-
-  var finer = copy @machine
-  finer.controller.integral.dial =
-    Dial.between(dial.lowest, dial.highest, 0.000001) else panic("any value is a multiple of this")
-  peak = first_search(finer, @derivatives).found.last() else return
-  @try_pairs(
-    rungs.around(@machine.controller.proportional.dial, peak.proportional, 1.01, nearby_count),
-    rungs.around(@derivatives, peak.derivative, 1.01, nearby_count),
-  )
-}
-
-fn candidates(machine: Machine, derivatives: Dial) -> List<Candidate> {
-  var search = first_search(machine, derivatives)
   proportionals = machine.controller.proportional.dial
 
-  // These look for a better peak elsewhere. They're quick now that there's a good answer to beat.
-  found_before = search.found.size
-  search.try_triples()
-  search.try_pairs(rungs.across(proportionals, fine_count), rungs.across(derivatives, fine_count))
-  if search.found.size > found_before { search.refine() }
+  // Each pass is quicker for having the last one's answer to beat.
+  for count in [rough_count, fine_count] {
+    found_before = search.found.size
+    search.try_pairs(rungs.across(proportionals, count), rungs.across(derivatives, count))
+    if search.found.size > found_before { search.refine() }
+  }
 
   found_on_rungs = search.found.size
-  search.try_jumps()
-  search.try_finer_peak()
+  search.try_blocks()
   if search.found.size > found_on_rungs { search.refine() }
 
   search.found

@@ -285,7 +285,7 @@ test "settings in the corner between the noise limit and a margin are found" {
 }
 
 test "the few pairs that pass with a coarse integral setting a step further are found" {
-  // Many pairs pass with Ki 0.004, and the rungs and the jumps found none that did better.
+  // Many pairs pass with Ki 0.004, and the rungs alone found none that did better.
   machine = machine_of(
     "form = parallel; Kp = 0 to 0.328 step 0.00025; Ki = 0 to 0.034 step 0.0005 /s;"
       + "Kd = 0 to 0.65 step 0.005 s; filter = ratio 11.739712",
@@ -330,6 +330,29 @@ test "a narrow window of integral settings far above the rest is found" {
   )
 
   expect strongest(machine)?.settings.integral == 0.47
+}
+
+test "an island is found where the gain margin changes faster than the gain" {
+  machine = machine_of(
+    "form = parallel; Xp = 0 to 9602 step 2 %; Ki = 0.0034 to 0.0268 step 0.0002 /min;"
+      + "span = 23.440643",
+    "noise gain = 0.272345; gain margin = 3.533676; phase margin = 25.169059",
+    ["gain = 1.876155; lags = 0.999402 h, 2382.071852 s; dead time = 217.940405 s"],
+  )
+
+  expect strongest(machine)?.settings == Settings { proportional: 1568, integral: 0.0034 }
+}
+
+test "an island is found where the integral and the derivative action nearly cancel" {
+  machine = machine_of(
+    "form = ideal; Kp = 0 to 100 step 0.1; Tn = 0 to 3600 step 0.1 s; Tv = 0 to 99 step 0.1 min;"
+      + "filter = 3.2 s",
+    "noise gain = 964; peak sensitivity = 1.69",
+    ["gain = 0.31; lags = 110 s, 29 s; dead time = 0.65 s"],
+  )
+
+  expect strongest(machine)?.settings
+    == Settings { proportional: 71.7, integral: 3.4, derivative: 0.6 }
 }
 
 // Requires just less than what these settings achieve, so that few others pass.
