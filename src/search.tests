@@ -393,3 +393,15 @@ test "settings that are known to pass don't beat the answer by 1%, however few o
   expect verdict.approve(machine, known) is not none
   expect machine.controller.transfer(known).i < strength_found(machine) * 1.01
 }
+
+test "the derivative stays off if the top of Ki's range passes without it" {
+  machine = machine_of(
+    "form = parallel; Kp = 0 to 1000 step 0.001; Ki = 0 to 100 step 0.001 /s;"
+      + "Kd = 0 to 100 step 0.01 s; filter = ratio 3.1",
+    "noise gain = 400; gain margin = 3.1; phase margin = 36",
+    ["gain = 1.5; lags = 2.4 s; dead time = 0 s", "gain = 1.1; lags = 2.1 s; dead time = 0 s"],
+  )
+
+  expect verdict.approve(machine, Settings { proportional: 12, integral: 100 }) is not none
+  expect strongest(machine)?.settings.derivative == 0
+}
