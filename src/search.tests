@@ -6,7 +6,7 @@ import ./margins { Required }
 import ./model { Drawn, sampled_count, sampled_margins, spread }
 import ./number { Number }
 import ./samples { condition, entry, pi_machine }
-import ./sheets { Convention, Sheet }
+import ./sheets { Convention, Sheet, Unit }
 import ./typed_settings
 
 // A generated machine, whose second condition is the first with another gain and dead time.
@@ -404,4 +404,29 @@ test "the derivative stays off if the top of Ki's range passes without it" {
 
   expect verdict.approve(machine, Settings { proportional: 12, integral: 100 }) is not none
   expect strongest(machine)?.settings.derivative == 0
+}
+
+test "the derivative stays off if the strongest integral action in range passes without it" (
+  convention: Convention,
+  seed: u64,
+) {
+  set_time_limit(120s)
+  var rng = random.new(seed)
+  var sheet = Sheet.draw(edit rng, Convention { ..convention, derivative_unit: Unit.s })
+  sheet.knobs[2].from = 0
+  var values = sheet.draw_values(edit rng)
+  values[2] = 0
+
+  // Both ranges end at these values, and have the finest steps.
+  for at in 0..2 {
+    edit knob = sheet.knobs[at]
+    knob.step = 1
+    if knob.is_inverse() { knob.from = values[at] } else { knob.to = values[at] }
+  }
+
+  machine = machine_file.parse(sheet.text())
+  known = typed_settings.parse(machine, values.map(value => sheet.spell(value)))
+  if verdict.approve(machine, known) is not none {
+    expect strongest(machine)?.settings.derivative == 0
+  }
 }
