@@ -39,6 +39,12 @@ fn Candidate.settings(self) -> Settings {
   Settings { proportional: @proportional, integral: @integral, derivative: @derivative }
 }
 
+// The searches with and without a derivative each stop within the resolution of their best, so a
+// derivative has to win by more than that.
+fn Candidate.merit(self) -> F64 {
+  if @derivative == 0 { @strength * (1.0 + resolution) } else { @strength }
+}
+
 type Search {
   machine: read Machine,
   zone: Zone,
@@ -227,7 +233,7 @@ pub fn strongest(machine: Machine) -> Approved? {
   claim if result is some(approved) { identical(approved.machine, machine) }
 
   proposals = derivative_ranges(machine).flat_map(range => candidates(machine, range))
-  for proposal in proposals.sorted_by(each => -each.strength) {
+  for proposal in proposals.sorted_by(each => -each.merit()) {
     if verdict.approve(machine, proposal.settings()) is some(approved) { return approved }
   }
 
