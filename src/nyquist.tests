@@ -105,3 +105,10 @@ test "the count is that of dense samples, with a filter longer than the derivati
   expect stability_of(controller, drawn.process())
     == (count.map(poles => with_poles(poles)) else :inconclusive)
 }
+
+test "a count that runs out of bands is inconclusive" {
+  // The gain stays a hair above 1 while the dead time turns the curve around -1 again and again.
+  controller = Transfer { p: 1.0, i: 1e-9, d: 1.0, filter: 1e-6 }
+  process = Process { gain: 1.00001, lags: [1.0], dead_time: 1e5 }
+  expect stability_of(controller, process) == :inconclusive
+}
