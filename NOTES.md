@@ -3,16 +3,18 @@
 ## Open questions
 - **Which margins are "required"?** SPEC.md names none. The machine's file has to state a maximum
   sensitivity, or both a gain and a phase margin, and may state all three. There are no defaults.
+  Without its sensitivity, the example oven is tuned to a sensitivity of 2,22, and not 1,6.
 - **What does "limits noise" measure?** Here it's how far the controller's output moves when the
   measurement jumps by one unit, at once or as the filter settles, apart from the integral action's
   ramp. It's not the peak of the closed loop's response to noise.
 - **Should the text be German?** It's English, like SPEC.md, with the German symbols (Xp, Tn, Tv)
   and decimal commas.
 - **Do any loops integrate or resonate,** as a dancer roll or a springy web may? SPEC.md has only a
-  gain, lags and a dead time, so those can't be described.
+  gain, lags and a dead time, so those can't be described. A very long lag, with the gain raised to
+  match, comes close to an integrator.
 - **Should the search keep Tn above Tv?** SPEC.md asks only for the strongest integral action, so it
   doesn't. With loose margins the answer can have a short Tn and a long Tv. A technician who dislikes
-  that can narrow Tv's range.
+  that can narrow Tv's range. The parallel form can likewise give a tiny Kp and a huge Kd.
 
 ## Rules that must always hold
 1. Settings are recommended only if every condition that I listed is stable and meets my margins.
@@ -26,7 +28,8 @@
 
 ## Other rules
 - Integral action is measured as the controller's integral gain, Kp/Tn or Ki. The search ignores
-  improvements of less than 0.01%. Of equally strong settings, it prefers ones with no derivative.
+  improvements of less than 0.01%. Of settings that are as strong to within that, it prefers ones
+  with no derivative.
 - The limiting condition is the one that fails first as the integral action alone grows, regardless
   of entry steps. In a tie, it's the first in the file. A failure can be overlooked if it's over
   again within 2% more integral action.
