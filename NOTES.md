@@ -1,20 +1,7 @@
 # Notes
 
 ## Open questions
-- **Which margins are "required"?** SPEC.md names none. The machine's file has to state a maximum
-  sensitivity, or both a gain and a phase margin, and may state all three. There are no defaults.
-  Without its sensitivity, the example oven is tuned to a sensitivity of 2,22, and not 1,6.
-- **What does "limits noise" measure?** Here it's how far the controller's output moves when the
-  measurement jumps by one unit, at once or as the filter settles, apart from the integral action's
-  ramp. It's not the peak of the closed loop's response to noise.
-- **Should the text be German?** It's English, like SPEC.md, with the German symbols (Xp, Tn, Tv)
-  and decimal commas.
-- **Do any loops integrate or resonate,** as a dancer roll or a springy web may? SPEC.md has only a
-  gain, lags and a dead time, so those can't be described. A very long lag, with the gain raised to
-  match, comes close to an integrator.
-- **Should the search keep Tn above Tv?** SPEC.md asks only for the strongest integral action, so it
-  doesn't. With loose margins the answer can have a short Tn and a long Tv. A technician who dislikes
-  that can narrow Tv's range. The parallel form can likewise give a tiny Kp and a huge Kd.
+None.
 
 ## Rules that must always hold
 1. Settings are recommended only if every condition that I listed is stable and meets my margins.
@@ -24,9 +11,14 @@
    what they mean on my controller.
 5. Recommended settings never amplify noise beyond my limit.
 6. A number or a line in my file is never read as something that I didn't mean, or skipped.
-7. No settings that pass have noticeably stronger integral action than the recommended ones.
+7. No settings that pass everything have noticeably stronger integral action than the recommended
+   ones.
+8. Settings are recommended, or pass, only if every condition meets every limit that I stated on its
+   response to a load step, however late it swings back or leaves the tolerance again.
 
 ## Other rules
+- The margins have no defaults, and the peak sensitivity is optional. The text is English.
+  Integrating and resonant processes can't be described. There's no rule about Tv against Tn.
 - Integral action is measured as the controller's integral gain, Kp/Tn or Ki. The search ignores
   improvements of less than 0.01%. Of settings that are as strong to within that, it prefers ones
   with no derivative.
@@ -38,7 +30,15 @@
 - Margins are shown rounded to the safe side. A gain margin or a sensitivity above 100 is "> 100".
 - A curve that comes too near a margin's edge to tell fails that margin. The stability count is
   inconclusive if the curve comes that near to -1, or its gain never falls below 1.
-- When no settings are found, the report evaluates the controller's weakest ones, and prints none.
+- The limits on a load step's response count as margins do, on the unrounded figures. Failures list
+  them after the margins: peak deviation, swing back, recovery time.
+- The swing back is shown rounded up to a whole percent. The peak deviation and the recovery time are
+  rounded up to three significant digits, and keep their trailing zeros. Times are in seconds.
+- A loop that isn't shown to be stable has `-` for those figures. A response that can't be followed
+  until it has died away is `inconclusive`, and fails every stated limit.
+- A limit, or a condition's `load step`, is refused without `[disturbance]`.
+- When no settings are found, the report prints none. It evaluates the strongest that keep the
+  margins and the noise limit, or the controller's weakest if none do.
 - Numbers have at most six decimal places, and go up to a billion. They're never rounded to fit.
 - A number such as 1.200 is refused, since it may mean 1200, and so is a file with both decimal
   commas and points. `check` accepts 1.200 only if the file has decimal points and the setting's
