@@ -1,0 +1,73 @@
+// The three figures of a loop's response to a load step.
+import ./response { Loop }
+import ./transient { Piece, Trace }
+
+pub table Figure | label: Str       | unit: Str {
+  peak_deviation | "peak deviation" | ""
+  swing_back     | "swing back"     | " %"
+  recovery_time  | "recovery time"  | " s"
+}
+
+pub data Figures { peak_deviation: F64, swing_back: F64, recovery_time: F64 }
+
+// The step is in percent of output, and the tolerance in units of the measurement.
+pub data Load { step: F64, tolerance: F64 }
+
+// A swing back by less than this percentage counts as 0.
+const least_swing = 0.1
+
+// This only keeps a figure that's exactly at a limit or a round number, such as a peak of 1.1 x 3,
+// from passing it by the rounding of floats.
+const shave = 1.0 - 1e-12
+
+pub fn Figures.of(self, figure: Figure) -> F64 {
+  match figure {
+    :peak_deviation => @peak_deviation
+    :swing_back => @swing_back
+    :recovery_time => @recovery_time
+  }
+}
+
+// The furthest that the response gets on one side, which is 1 for the load's and -1 for the other.
+fn furthest(pieces: [Piece], side: F64) -> F64 {
+  // Starting from the pieces' ends leaves few of them to look into.
+  var most = 0.0
+  for piece in pieces { most = max(most, side * piece.curve.end()) }
+  for Piece { curve, .. } in pieces {
+    if side * curve.mean() + curve.spread() <= most { continue }
+    for time in curve.turns() { most = max(most, side * curve.at(time)) }
+  }
+
+  most
+}
+
+// The seconds from the step until the response is within this distance of 0 for good.
+fn last_beyond(trace: Trace, distance: F64) -> F64 {
+  for Piece { start, width, curve } in reverse trace.pieces {
+    if curve.bound() <= distance { continue }
+    turns = curve.turns()
+    last = turns.find_last_where(time => curve.at(time).abs() > distance) else continue
+    part = match turns.get(last + 1) {
+      some(next) => curve.crossing(distance.copysign(curve.at(turns[last])), turns[last], next)
+      none => 1.0
+    }
+
+    return (trace.delay + start + part * width) * trace.tick
+  }
+
+  0.0
+}
+
+// The loop has to be stable. Returns none if its response can't be followed until it has died away.
+pub fn measure(circuit: Loop, load: Load) -> Figures? {
+  distance = load.tolerance / load.step / shave
+  trace = try transient.follow(circuit, distance, least_swing / 100.0)
+  back = furthest(trace.pieces, -1.0)
+  peak = max(furthest(trace.pieces, 1.0), back)
+  swing = 100.0 * back / peak
+  Figures {
+    peak_deviation: peak * load.step * shave,
+    swing_back: if swing < least_swing { 0.0 } else { swing * shave },
+    recovery_time: last_beyond(trace, distance) * shave,
+  }
+}
