@@ -1,21 +1,30 @@
 // All that a technician says about one control loop of a machine.
 import ./controller { Controller, Transfer }
+import ./disturbance { Load }
 import ./margins { Required }
 import ./number { Mark }
 import ./response { Loop, Process }
 
-pub data Condition { name: Text, process: Process }
+// A condition's own load step takes the place of the common one.
+pub data Condition { name: Text, process: Process, load_step: F64? = none }
+
+pub data Disturbance { load: Load }
 
 pub data Machine {
   controller: Controller,
   margins: List<Required>,
   max_noise_gain: F64,
   conditions: List<Condition>,
+  disturbance: Disturbance? = none,
   mark: Mark = :point,  // How the technician writes decimals.
 } where not margins.is_empty(), not conditions.is_empty()
 
 pub fn Condition.under(self, controller: Transfer) -> Loop {
   Loop { controller, process: @process }
+}
+
+pub fn Disturbance.load_in(self, condition: Condition) -> Load {
+  Load { ..@load, step: condition.load_step else @load.step }
 }
 
 // The tolerance only lets a gain that's exactly at the limit, such as 2.2 x 11 at 24.2, survive the

@@ -1,6 +1,7 @@
 // Reads a machine's file. README.md describes the format.
 import ./controller_section
-import ./machine { Condition, Machine }
+import ./disturbance { Load }
+import ./machine { Condition, Disturbance, Machine }
 import ./margins { Margin, Required }
 import ./noise
 import ./number { Mark }
@@ -61,7 +62,7 @@ fn read_lags(field: Field) -> List<F64> {
 }
 
 fn read_process(section: Section) -> Process {
-  section.allow_only(["gain", "lags", "dead time"])
+  section.allow_only(["gain", "lags", "dead time", "load step"])
   gain_field = section.need("gain")
   gain = quantities.exact(gain_field, gain_field.value)
   if gain == 0 { fail gain_field.mistake("can't be 0") }
@@ -75,6 +76,28 @@ fn read_process(section: Section) -> Process {
 
   Process { gain: F64(gain), lags, dead_time }
 }
+
+fn find_section(all: [Section], title: Str) -> read Section? {
+  all.first_where(section => section.title == title)
+}
+
+fn read_disturbance(all: [Section]) -> Disturbance? {
+  section = find_section(all, "disturbance") else {
+    for other in all {
+      if other.find("load step") is some(field) {
+        fail field.mistake("needs a [disturbance] section")
+      }
+    }
+
+    return none
+  }
+
+  section.allow_only(["load step", "tolerance"])
+  step = quantities.above(section.need("load step"), 0)
+  Disturbance { load: Load { step, tolerance: quantities.above(section.need("tolerance"), 0) } }
+}
+
+fn read_own_step(section: Section) -> F64? { quantities.above(try section.find("load step"), 0) }
 
 spec fn condition_names(all: [Section]) -> [Str] {
   all.filter_map(section => section.title.strip_prefix("condition "))
@@ -95,7 +118,7 @@ fn read_conditions(all: [Section]) -> List<Condition> {
       )
     }
 
-    conditions.push(Condition { name, process })
+    conditions.push(Condition { name, process, load_step: read_own_step(section) })
   }
 
   if conditions.is_empty() {
@@ -109,8 +132,11 @@ fn check_titles(all: [Section]) {
   var seen = Set<Text>()
   for section in all {
     title = section.title
-    if title != "controller" and title != "requirements" and not title.starts_with("condition ") {
-      fail section.mistake("should be [controller], [requirements] or [condition NAME]")
+    if title is not "controller" | "requirements" | "disturbance"
+        and not title.starts_with("condition ") {
+      fail section.mistake(
+        "should be [controller], [requirements], [disturbance] or [condition NAME]"
+      )
     }
 
     if seen.has(title) { fail section.mistake("is given twice") }
@@ -119,8 +145,7 @@ fn check_titles(all: [Section]) {
 }
 
 fn need_section(all: [Section], title: Str) -> read Section {
-  all.first_where(section => section.title == title)
-    else fail Mistake { line: none, message: "there's no [{title}]" }
+  find_section(all, title) else fail Mistake { line: none, message: "there's no [{title}]" }
 }
 
 fn uses_mark(field: Field, mark: Mark) -> Bool {
@@ -162,6 +187,7 @@ pub fn parse(bytes: [u8]) -> Machine {
     margins: read_margins(requirements),
     max_noise_gain: quantities.above(requirements.need("noise gain"), 0),
     conditions: read_conditions(all),
+    disturbance: read_disturbance(all),
     mark: read_mark(all),
   }
 }

@@ -55,7 +55,7 @@ test after_edit {
 test "a misspelled key or title doesn't drop a margin or a condition" {
   expect after_edit("phase margin", "phase margn").starts_with("13: phase margn: unknown in")
   expect after_edit("condition Papier", "conditon Papier")
-    == "22: [conditon Papier] should be [controller], [requirements] or [condition NAME]"
+    == "22: [conditon Papier] should be [controller], [requirements], [disturbance] or [condition NAME]"
 }
 
 test "a gain or a phase margin isn't enough by itself" {
@@ -70,6 +70,24 @@ test "a process that can't be controlled is refused" {
     == "22: [condition Papier] has a gain of the opposite sign to Folie dünn, so no settings suit both"
   expect after_edit("3 min, 25 s\ndead time = 20", "0 s\ndead time = 0")
     == "17: [condition Folie dünn] needs a lag or a dead time above 0"
+}
+
+// What's said about the oven's file with these lines, separated by semicolons, at its end.
+fn with_lines(lines: Str) -> Text {
+  after_edit("dead time = 40 s", "dead time = 40 s;{lines}".replace(";", "\n"))
+}
+
+test with_lines {
+  "[disturbance]; load step = 5; tolerance = 0,5" => "accepted"
+  "load step = 1; [disturbance]; load step = 5; tolerance = 1" => "accepted"
+  "load step = 0; [disturbance]; load step = 5; tolerance = 1" => "31: load step: has to be above 0"
+  "load step = 1"                                 => "31: load step: needs a [disturbance] section"
+  "load step = 1; [disturbance]; tolerance = 1"   => "32: [disturbance] needs a line for load step"
+  "[disturbance]; load step = 5"                  => "31: [disturbance] needs a line for tolerance"
+  "[disturbance]; load step = -5; tolerance = 1"  => "32: load step: has to be above 0"
+  "[disturbance]; load step = 5; tolerance = 0"   => "33: tolerance: has to be above 0"
+  "[disturbance]; swing back = 5"                 => "32: swing back: unknown in [disturbance], which takes load step, tolerance"
+  "[disturbance]; [disturbance]"                  => "32: [disturbance] is given twice"
 }
 
 test "a missing section is named" {

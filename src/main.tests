@@ -249,3 +249,57 @@ test "with decimal commas, check doesn't take 1.200 for 1,2" with scenarios {
     expect run_command("check - 40 300 1,200", input: input).stdout.contains("Tv = 1,200 s\n")
   })
 }
+
+test "with no limit stated, a disturbance only adds its table" with scenarios {
+  input = """
+    [controller]
+    form = ideal
+    Kp = 2 to 5 step 0,5
+    Tn = 60 to 200 step 10 s
+    Tv = 0 to 60 step 10 s
+    filter = ratio 8
+    [requirements]
+    peak sensitivity = 1,8
+    noise gain = 120
+    [disturbance]
+    load step = 5
+    tolerance = 0,34
+    [condition Folie]
+    gain = 1,5
+    lags = 120 s, 60 s, 20 s
+    dead time = 5 s
+    [condition Karton]
+    gain = 1,1
+    lags = 200 s, 70 s, 20 s
+    dead time = 8 s
+    """
+  expected = """
+    Recommended settings:
+      Kp = 3,5
+      Tn = 100 s
+      Tv = 40 s
+      The form is ideal, and the output must fall as the measurement rises.
+
+    condition   loop    gain margin  phase margin  peak sensitivity
+    (required)  stable            -             -            <= 1,8
+    Folie       stable         3,68         44,9°              1,79
+    Karton      stable         6,43         34,5°              1,76
+
+    condition   load step  peak deviation  swing back  recovery time
+    (required)          -               -           -              -
+    Folie             5 %            1,13         6 %          220 s
+    Karton            5 %            1,02        32 %          294 s
+
+    The noise gain is 31,50, within the limit of 120.
+
+    Limiting condition: Karton
+      With 2,5 % more integral action, it fails on peak sensitivity.
+      With Kp one step higher, Folie fails on peak sensitivity.
+      With Tn one step lower, Karton fails on peak sensitivity.
+      With Tv one step higher, Folie fails on peak sensitivity.
+
+    """
+  with_tool(() => {
+    expect run_command("tune -", input: input) == CommandResult { stdout: expected }
+  })
+}

@@ -2,8 +2,9 @@
 import printf
 import unicode
 import ./controller { Settings, Transfer }
+import ./disturbance { Figure, Load }
 import ./limits
-import ./machine { Condition, Machine }
+import ./machine { Condition, Disturbance, Machine }
 import ./margins { Margin }
 import ./number { Mark }
 import ./nyquist
@@ -14,6 +15,17 @@ fn as_given(value: F64, mark: Mark) -> Text { value.without_exponent().replace("
 
 fn rounded(value: F64, places: Size, mark: Mark) -> Text {
   value.to_fixed(places).replace(".", mark.symbol)
+}
+
+// Rounds up to three significant digits.
+fn three_digits(value: F64, mark: Mark) -> Text {
+  if value == 0.0 { return "0" }
+  var exponent = (value.log10().floor().to_int() else panic("a figure is finite")) - 2
+  var digits =
+    (value / F64.from_decimal(1, exponent)).ceil().to_int() else panic("it has three digits")
+  if digits == 1000 { (digits, exponent) = (100, exponent + 1) }
+  if exponent >= 0 { return "{digits}{"0".repeat(exponent)}" }
+  rounded(F64.from_decimal(digits, exponent), -exponent, mark)
 }
 
 fn name_of(condition: Condition) -> Text { printf.replace_control_chars(condition.name) }
@@ -75,6 +87,38 @@ fn margins_table(machine: Machine, transfer: Transfer) -> Text {
   unicode.format_table(rows, [:left, :left, :right, :right, :right])
 }
 
+fn figure_cells(circuit: Loop, load: Load, mark: Mark) -> List<Text> {
+  if nyquist.stability(circuit) is not :stable { return Figure.all.map(_ => Text("-")) }
+  figures = disturbance.measure(circuit, load) else return Figure.all.map(_ => Text("inconclusive"))
+  Figure.all.map(figure => {
+    value = figures.of(figure)
+    shown = if figure is :swing_back {
+      rounded(value.ceil(), 0, mark)
+    } else {
+      three_digits(value, mark)
+    }
+
+    "{shown}{figure.unit}"
+  })
+}
+
+fn disturbance_table(machine: Machine, given: Disturbance, transfer: Transfer) -> Text {
+  var heading: List<Text> = ["condition", "load step"], required: List<Text> = ["(required)", "-"]
+  for figure in Figure.all {
+    heading.push(figure.label)
+    required.push("-")
+  }
+
+  var rows: List<List<Text>> = [heading, required]
+  for condition in machine.conditions {
+    load = given.load_in(condition)
+    start: List<Text> = [condition.name, "{as_given(load.step, machine.mark)} %"]
+    rows.push(start + figure_cells(condition.under(transfer), load, machine.mark))
+  }
+
+  unicode.format_table(rows, [:left, :right, :right, :right, :right])
+}
+
 fn noise_line(machine: Machine, transfer: Transfer) -> Text {
   gain = transfer.noise_gain()
   shown = rounded(gain, if gain < 0.01 { 6 } else if gain < 1.0 { 4 } else { 2 }, machine.mark)
@@ -92,7 +136,12 @@ fn describe(fault: Fault) -> Text {
 
 fn evaluation(machine: Machine, settings: Settings) -> Text {
   transfer = machine.controller.transfer(settings)
-  var text = "{margins_table(machine, transfer)}\n{noise_line(machine, transfer)}"
+  var text = "{margins_table(machine, transfer)}\n"
+  if machine.disturbance is some(given) {
+    text.add("{disturbance_table(machine, given, transfer)}\n")
+  }
+
+  text.add(noise_line(machine, transfer))
   for condition in machine.conditions {
     if verdict.fault(condition.under(transfer), machine.margins) is some(fault) {
       text.add("{name_of(condition)} {describe(fault)}.\n")

@@ -78,7 +78,9 @@ pub fn record(pid: Pid, process: Process, faint: F64, detail: F64, max_steps: Si
   var rig = Rig { pid, gain: process.gain, step, filter: Lag(pid.filter, step), lags }
   var lines = List.filled(delay, Line { from: 0.0, to: 0.0 }), peak = 0.0, last_loud = delay
   for at in 0..max_steps {
-    lines.push(rig.around(if delay > 0 { lines[at] } else { rig.consistent(lines.last()?.to else 0.0) }))
+    lines.push(
+      rig.around(if delay > 0 { lines[at] } else { rig.consistent(lines.last()?.to else 0.0) })
+    )
     size = lines[at + delay].to.abs()
     peak = max(peak, size)
     if size > faint * peak { last_loud = at + delay }
