@@ -10,6 +10,9 @@ pub table Figure | label: Str       | unit: Str {
 
 pub data Figures { peak_deviation: F64, swing_back: F64, recovery_time: F64 }
 
+// The greatest value of a figure that's acceptable.
+pub data Allowed { figure: Figure, value: F64 }
+
 // The step is in percent of output, and the tolerance in units of the measurement.
 pub data Load { step: F64, tolerance: F64 }
 
@@ -70,4 +73,22 @@ pub fn measure(circuit: Loop, load: Load) -> Figures? {
     swing_back: if swing < least_swing { 0.0 } else { swing * shave },
     recovery_time: last_beyond(trace, distance) * shave,
   }
+}
+
+// True only if the response was followed until it died away, and its figure is within the limit.
+pub spec fn meets(circuit: Loop, load: Load, allowed: Allowed) -> Bool {
+  measure(circuit, load) is some(figures) and match allowed.figure {
+    :peak_deviation => figures.peak_deviation <= allowed.value
+    :swing_back => figures.swing_back <= allowed.value
+    :recovery_time => figures.recovery_time <= allowed.value
+  }
+}
+
+// The limits that a stable loop's response isn't shown to meet.
+pub fn exceeded(circuit: Loop, load: Load, limits: [Allowed]) -> List<Allowed> {
+  claim result.is_empty() == every allowed in limits { meets(circuit, load, allowed) }
+
+  if limits.is_empty() { return [] }
+  figures = measure(circuit, load) else return copy limits
+  limits.filter(allowed => not (figures.of(allowed.figure) <= allowed.value))
 }

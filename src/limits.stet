@@ -24,7 +24,7 @@ spec fn is_first(failure: Failure, machine: Machine, transfer: Transfer) -> Bool
 }
 
 spec fn passes(condition: Condition, machine: Machine, transfer: Transfer) -> Bool {
-  verdict.fault(condition.under(transfer), machine.margins) is none
+  verdict.fault(machine, condition, transfer) is none
 }
 
 fn first_failure(machine: Machine, transfer: Transfer) -> Failure? {
@@ -34,7 +34,7 @@ fn first_failure(machine: Machine, transfer: Transfer) -> Failure? {
   }
 
   for condition in machine.conditions {
-    if verdict.fault(condition.under(transfer), machine.margins) is some(fault) {
+    if verdict.fault(machine, condition, transfer) is some(fault) {
       return Failure { condition, fault }
     }
   }

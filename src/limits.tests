@@ -15,7 +15,7 @@ test "the limiting condition is the one that fails first, wherever it's listed" 
   machine = pi_machine(conditions)
   limit = limiting_condition(approved(machine, Settings { proportional: 4, integral: 14 }))
   expect limit.failure.condition.name == "slow"
-  expect limit.failure.fault == :short_of([machine.margins[1]])
+  expect limit.failure.fault == :short_of([machine.margins[1]], [])
 }
 
 test "in a tie, the limiting condition is the first in the file" {

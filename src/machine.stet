@@ -1,6 +1,6 @@
 // All that a technician says about one control loop of a machine.
 import ./controller { Controller, Transfer }
-import ./disturbance { Load }
+import ./disturbance { Allowed, Load }
 import ./margins { Required }
 import ./number { Mark }
 import ./response { Loop, Process }
@@ -8,7 +8,7 @@ import ./response { Loop, Process }
 // A condition's own load step takes the place of the common one.
 pub data Condition { name: Text, process: Process, load_step: F64? = none }
 
-pub data Disturbance { load: Load }
+pub data Disturbance { load: Load, limits: List<Allowed> }
 
 pub data Machine {
   controller: Controller,
@@ -25,6 +25,16 @@ pub fn Condition.under(self, controller: Transfer) -> Loop {
 
 pub fn Disturbance.load_in(self, condition: Condition) -> Load {
   Load { ..@load, step: condition.load_step else @load.step }
+}
+
+pub fn Machine.limits(self) -> [Allowed] {
+  if @disturbance is some(given) { given.limits } else { [] }
+}
+
+// The limits that a condition's response exceeds. Its loop has to be stable.
+pub fn Machine.exceeded_in(self, condition: Condition, controller: Transfer) -> List<Allowed> {
+  given = @disturbance else return []
+  disturbance.exceeded(condition.under(controller), given.load_in(condition), given.limits)
 }
 
 // The tolerance only lets a gain that's exactly at the limit, such as 2.2 x 11 at 24.2, survive the

@@ -1,6 +1,6 @@
 // Reads a machine's file. README.md describes the format.
 import ./controller_section
-import ./disturbance { Load }
+import ./disturbance { Allowed, Figure, Load }
 import ./machine { Condition, Disturbance, Machine }
 import ./margins { Margin, Required }
 import ./noise
@@ -37,6 +37,47 @@ fn read_margins(section: Section) -> List<Required> {
   // With only a gain or a phase margin, the search would use up all of the other.
   if found.size < 2 and not found.any(required => required.margin is :sensitivity) {
     fail section.mistake("needs a peak sensitivity, or both a gain margin and a phase margin")
+  }
+
+  found
+}
+
+fn read_limit(field: Field, figure: Figure) -> Allowed {
+  claim if succeeds {
+    result.figure == figure
+      and result.value == match figure {
+        :recovery_time => quantities.seconds(field, field.value)
+        else => F64(quantities.exact(field, field.value))
+      }
+  }
+
+  value = match figure {
+    :peak_deviation | :swing_back => F64(quantities.exact(field, field.value))
+    :recovery_time => quantities.seconds(field, field.value)
+  }
+
+  if figure is :swing_back {
+    if not (0.0 <= value <= 100.0) { fail field.mistake("has to be from 0 to 100") }
+  } else if value <= 0.0 {
+    fail field.mistake("has to be above 0")
+  }
+
+  Allowed { figure, value }
+}
+
+fn read_limits(section: Section) -> List<Allowed> {
+  // No limit that the section states is dropped.
+  claim if succeeds {
+    every figure in Figure.all {
+      if section.find(figure.label) is some(field) {
+        any allowed in result { identical(allowed, read_limit(field, figure)) }
+      }
+    }
+  }
+
+  var found = List<Allowed>()
+  for figure in Figure.all {
+    if section.find(figure.label) is some(field) { found.push(read_limit(field, figure)) }
   }
 
   found
@@ -81,20 +122,28 @@ fn find_section(all: [Section], title: Str) -> read Section? {
   all.first_where(section => section.title == title)
 }
 
-fn read_disturbance(all: [Section]) -> Disturbance? {
+fn read_disturbance(all: [Section], requirements: Section) -> Disturbance? {
+  claim if succeeds {
+    match result {
+      some(given) => identical(given.limits, read_limits(requirements))
+      none => read_limits(requirements).is_empty()
+    }
+  }
+
+  limits = read_limits(requirements)
   section = find_section(all, "disturbance") else {
-    for other in all {
-      if other.find("load step") is some(field) {
-        fail field.mistake("needs a [disturbance] section")
-      }
+    stray = match limits.first() {
+      some(limit) => requirements.need(limit.figure.label)
+      none => try all.filter_map(other => other.find("load step")).first()
     }
 
-    return none
+    fail stray.mistake("needs a [disturbance] section")
   }
 
   section.allow_only(["load step", "tolerance"])
   step = quantities.above(section.need("load step"), 0)
-  Disturbance { load: Load { step, tolerance: quantities.above(section.need("tolerance"), 0) } }
+  tolerance = quantities.above(section.need("tolerance"), 0)
+  Disturbance { load: Load { step, tolerance }, limits }
 }
 
 fn read_own_step(section: Section) -> F64? { quantities.above(try section.find("load step"), 0) }
@@ -174,6 +223,11 @@ pub fn parse(bytes: [u8]) -> Machine {
     identical(result.margins, read_margins(need_section(sections.parse(bytes), "requirements")))
   }
 
+  // And every limit.
+  claim if succeeds {
+    identical(result.limits(), read_limits(need_section(sections.parse(bytes), "requirements")))
+  }
+
   claim if succeeds { noise.is_readable(result.controller) }
 
   all = sections.parse(bytes)
@@ -181,13 +235,15 @@ pub fn parse(bytes: [u8]) -> Machine {
   controller = controller_section.read_controller(need_section(all, "controller"))
 
   requirements = need_section(all, "requirements")
-  requirements.allow_only(Margin.all.map(margin => margin.label) + ["noise gain"])
+  requirements.allow_only(
+    Margin.all.map(margin => margin.label) + ["noise gain"] + Figure.all.map(figure => figure.label)
+  )
   Machine {
     controller,
     margins: read_margins(requirements),
     max_noise_gain: quantities.above(requirements.need("noise gain"), 0),
     conditions: read_conditions(all),
-    disturbance: read_disturbance(all),
+    disturbance: read_disturbance(all, requirements),
     mark: read_mark(all),
   }
 }

@@ -90,6 +90,31 @@ test with_lines {
   "[disturbance]; [disturbance]"                  => "32: [disturbance] is given twice"
 }
 
+fn with_limit(line: Str) -> Text {
+  after_edit(
+    "[requirements]",
+    "[disturbance]\nload step = 5\ntolerance = 1\n[requirements]\n{line}",
+  )
+}
+
+test with_limit {
+  "peak deviation = 0,000001" => "accepted"
+  "peak deviation = 0"        => "15: peak deviation: has to be above 0"
+  "swing back = 0"            => "accepted"
+  "swing back = 100"          => "accepted"
+  "swing back = -0,000001"    => "15: swing back: has to be from 0 to 100"
+  "swing back = 100,000001"   => "15: swing back: has to be from 0 to 100"
+  "recovery time = 1 ms"      => "accepted"
+  "recovery time = 0 s"       => "15: recovery time: has to be above 0"
+  "recovery time = 300"       => "15: recovery time: expected a time with its unit, such as 30 s"
+}
+
+test "a limit is refused without a disturbance" {
+  (key, value) = each(("peak deviation", "1"), ("swing back", "10"), ("recovery time", "1 h"))
+  expect after_edit("[requirements]", "[requirements]\n{key} = {value}")
+    == "12: {key}: needs a [disturbance] section"
+}
+
 test "a missing section is named" {
   expect parse("") fails Mistake { line: none, message: "there's no [controller]" }
   expect parse(oven.cut_text("[condition").0) fails Mistake {

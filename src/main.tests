@@ -303,3 +303,142 @@ test "with no limit stated, a disturbance only adds its table" with scenarios {
     expect run_command("tune -", input: input) == CommandResult { stdout: expected }
   })
 }
+
+test "check fails on the limits, and lists them after the margins" with scenarios {
+  input = """
+    [controller]
+    form = series
+    Xp = 1 to 999,9 step 0,1 %
+    Tn = 0 to 99 step 0,1 min
+    Tv = 0 to 20 step 0,1 min
+    span = 200
+    filter = 4 s
+    [requirements]
+    gain margin = 2
+    phase margin = 45
+    noise gain = 40
+    peak deviation = 1,7
+    swing back = 10
+    recovery time = 5 min
+    [disturbance]
+    load step = 8
+    tolerance = 0,72
+    [condition Sommer]
+    gain = -1,4
+    lags = 120 s, 30 s
+    dead time = 15 s
+    [condition Winter]
+    gain = -0,77
+    lags = 300 s, 40 s
+    dead time = 25 s
+    """
+  expected = """
+    These settings FAIL:
+      Xp = 16,0 %
+      Tn = 1,6 min
+      Tv = 0,4 min
+
+    condition   loop    gain margin  phase margin  peak sensitivity
+    (required)  stable         >= 2        >= 45°                 -
+    Sommer      stable         2,64         44,1°              1,91
+    Winter      stable         6,61         36,9°              1,76
+
+    condition   load step  peak deviation  swing back  recovery time
+    (required)          -          <= 1,7     <= 10 %       <= 300 s
+    Sommer            8 %            1,96         0 %          162 s
+    Winter            8 %            1,37        23 %          311 s
+
+    The noise gain is 18,75, within the limit of 40.
+    Sommer fails on phase margin, peak deviation.
+    Winter fails on phase margin, swing back, recovery time.
+
+    """
+  with_tool(() => {
+    expect run_command("check - 16,0 1,6 0,4", input: input)
+      == CommandResult { exit_code: 1, stdout: expected }
+  })
+}
+
+test "a condition's own load step, a pure dead time and an unstable loop" with scenarios {
+  input = """
+    [controller]
+    form = parallel
+    Kp = 0,01 to 10 step 0,01
+    Ki = 0,01 to 10 step 0,01 /s
+    [requirements]
+    peak sensitivity = 2
+    noise gain = 1
+    swing back = 5
+    [disturbance]
+    load step = 8
+    tolerance = 0,7
+    [condition Band]
+    gain = 2,29
+    lags = none
+    dead time = 0,5 s
+    [condition Vlies]
+    gain = 1,2
+    lags = 1,5 s
+    dead time = 0,2 s
+    load step = 0,5
+    [condition Alu]
+    gain = 18
+    lags = 0,9 s, 0,08 s
+    dead time = 0,3 s
+    """
+  expected = """
+    These settings FAIL:
+      Kp = 0,15
+      Ki = 0,45 /s
+
+    condition   loop      gain margin  phase margin  peak sensitivity
+    (required)  stable              -             -              <= 2
+    Band        stable           2,52         78,6°              1,66
+    Vlies       stable          46,03         59,2°              1,33
+    Alu         unstable            -             -                 -
+
+    condition   load step  peak deviation  swing back  recovery time
+    (required)          -               -      <= 5 %              -
+    Band              8 %            18,4         0 %         3,39 s
+    Vlies           0,5 %           0,336        10 %            0 s
+    Alu               8 %               -           -              -
+
+    The noise gain is 0,1500, within the limit of 1.
+    Vlies fails on swing back.
+    Alu is unstable, with 2 poles in the right half-plane.
+
+    """
+  with_tool(() => {
+    expect run_command("check - 0,15 0,45", input: input)
+      == CommandResult { exit_code: 1, stdout: expected }
+  })
+}
+
+test "a response that can't be followed is inconclusive, and fails every stated limit"
+    with scenarios {
+  input = """
+    [controller]
+    form = parallel
+    Kp = 0 to 1 step 0,000001
+    Ki = 0 to 1 step 0,01 /s
+    [condition A]
+    gain = 1
+    lags = none
+    dead time = 1 s
+    [disturbance]
+    load step = 1
+    tolerance = 0,1
+    [requirements]
+    peak sensitivity = 1000000
+    noise gain = 1
+
+    """
+  with_tool(() => {
+    shown =
+      run_command("check - 0,99999 0,01", input: input + "swing back = 100\nrecovery time = 999 h")
+    expect shown.exit_code == 1
+      and shown.stdout.ends_with("A fails on swing back, recovery time.\n")
+    expect shown.stdout.contains("1 %    inconclusive  inconclusive   inconclusive\n")
+    expect run_command("check - 0,99999 0,01", input: input).exit_code == 0
+  })
+}

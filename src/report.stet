@@ -11,7 +11,14 @@ import ./nyquist
 import ./response { Loop }
 import ./verdict { Approved, Fault }
 
-fn as_given(value: F64, mark: Mark) -> Text { value.without_exponent().replace(".", mark.symbol) }
+// Fifteen digits hold any number in a file. They hide the rounding that makes 1.1 min a hair over
+// 66 s.
+fn as_given(value: F64, mark: Mark) -> Text {
+  (digits, exponent) = value.decimal_digits() else panic("a file's numbers are finite")
+  extra = max("{digits}".size - 15, 0)
+  kept = digits.mul_div(1, 10.pow(extra), :half_even) else panic("it only gets smaller")
+  F64.from_decimal(kept, exponent + extra).without_exponent().replace(".", mark.symbol)
+}
 
 fn rounded(value: F64, places: Size, mark: Mark) -> Text {
   value.to_fixed(places).replace(".", mark.symbol)
@@ -87,6 +94,11 @@ fn margins_table(machine: Machine, transfer: Transfer) -> Text {
   unicode.format_table(rows, [:left, :left, :right, :right, :right])
 }
 
+fn allowed_cell(machine: Machine, figure: Figure) -> Text {
+  allowed = machine.limits().first_where(each => each.figure == figure) else return "-"
+  "<= {as_given(allowed.value, machine.mark)}{figure.unit}"
+}
+
 fn figure_cells(circuit: Loop, load: Load, mark: Mark) -> List<Text> {
   if nyquist.stability(circuit) is not :stable { return Figure.all.map(_ => Text("-")) }
   figures = disturbance.measure(circuit, load) else return Figure.all.map(_ => Text("inconclusive"))
@@ -106,7 +118,7 @@ fn disturbance_table(machine: Machine, given: Disturbance, transfer: Transfer) -
   var heading: List<Text> = ["condition", "load step"], required: List<Text> = ["(required)", "-"]
   for figure in Figure.all {
     heading.push(figure.label)
-    required.push("-")
+    required.push(allowed_cell(machine, figure))
   }
 
   var rows: List<List<Text>> = [heading, required]
@@ -130,7 +142,10 @@ fn describe(fault: Fault) -> Text {
   match fault {
     :unstable(poles) => "is unstable, with {poles} poles in the right half-plane"
     :inconclusive => "has an inconclusive stability count, which counts as a failure"
-    :short_of(missed) => "fails on {missed.map(required => required.margin.label).join(", ")}"
+    :short_of(missed, exceeded) => {
+      labels = missed.map(each => each.margin.label) + exceeded.map(each => each.figure.label)
+      "fails on {labels.join(", ")}"
+    }
   }
 }
 
@@ -143,7 +158,7 @@ fn evaluation(machine: Machine, settings: Settings) -> Text {
 
   text.add(noise_line(machine, transfer))
   for condition in machine.conditions {
-    if verdict.fault(condition.under(transfer), machine.margins) is some(fault) {
+    if verdict.fault(machine, condition, transfer) is some(fault) {
       text.add("{name_of(condition)} {describe(fault)}.\n")
     }
   }

@@ -1,28 +1,41 @@
 // The final check. Settings can be recommended only as an Approved, which only this module makes.
-import ./controller { Settings }
-import ./machine { Machine }
+import ./controller { Settings, Transfer }
+import ./disturbance { Allowed, Load }
+import ./machine { Condition, Machine }
 import ./margins { Required }
 import ./nyquist
 import ./response { Loop }
 
-pub type Fault = unstable(poles: Int) | inconclusive | short_of(List<Required>)
+pub type Fault = unstable(poles: Int) | inconclusive | short_of(List<Required>, List<Allowed>)
 
 spec fn is_robust(circuit: Loop, wanted: [Required]) -> Bool {
   nyquist.sweep(circuit, nyquist.Zone {}) == 0
     and every required in wanted { margins.keeps(circuit, required) }
 }
 
-// What's wrong with the loop in one condition, if anything.
-pub fn fault(circuit: Loop, wanted: [Required]) -> Fault? {
-  claim (result is none) == is_robust(circuit, wanted)
-  claim if nyquist.stability(circuit) is :inconclusive { result is some(:inconclusive) }
+spec fn is_calm(machine: Machine, condition: Condition, transfer: Transfer) -> Bool {
+  given = machine.disturbance else return true
+  load = Load { step: condition.load_step else given.load.step, tolerance: given.load.tolerance }
+  every allowed in given.limits { disturbance.meets(condition.under(transfer), load, allowed) }
+}
 
+// What's wrong with the loop in one condition, if anything.
+pub fn fault(machine: Machine, condition: Condition, transfer: Transfer) -> Fault? {
+  claim (result is none)
+    == (is_robust(condition.under(transfer), machine.margins)
+      and is_calm(machine, condition, transfer))
+  claim if nyquist.stability(condition.under(transfer)) is :inconclusive {
+    result is some(:inconclusive)
+  }
+
+  circuit = condition.under(transfer)
   match nyquist.stability(circuit) {
     :unstable(poles) => :unstable(poles)
     :inconclusive => :inconclusive
     :stable => {
-      missed = wanted.filter(required => not margins.keeps(circuit, required))
-      if missed.is_empty() { none } else { :short_of(missed) }
+      missed = machine.margins.filter(required => not margins.keeps(circuit, required))
+      exceeded = machine.exceeded_in(condition, transfer)
+      if missed.is_empty() and exceeded.is_empty() { none } else { :short_of(missed, exceeded) }
     }
   }
 }
@@ -32,6 +45,7 @@ spec fn is_safe(machine: Machine, settings: Settings) -> Bool {
     and machine.allows_noise_of(machine.controller.transfer(settings))
     and every condition in machine.conditions {
       is_robust(condition.under(machine.controller.transfer(settings)), machine.margins)
+        and is_calm(machine, condition, machine.controller.transfer(settings))
     }
 }
 
@@ -49,7 +63,7 @@ pub fn approve(machine: Machine, settings: Settings) -> Approved? {
   transfer = machine.controller.transfer(settings)
   if not machine.allows_noise_of(transfer) { return none }
   for condition in machine.conditions {
-    if fault(condition.under(transfer), machine.margins) is not none { return none }
+    if fault(machine, condition, transfer) is not none { return none }
   }
 
   Approved { machine, settings }
