@@ -1,4 +1,5 @@
-import ./samples { entry }
+import ./controller { Derivative }
+import ./samples { condition, entry, pi_machine }
 
 fn singles(block: Block) -> List<[Value; 3]> {
   halves = block.halves()
@@ -19,4 +20,21 @@ test "halving reaches each of a block's combinations once" {
 test "the finest steps at the top of a range can be halved too" {
   finest = entry(:kp, 999_999_999.999998, 1_000_000_000, 0.000001).dial
   expect singles(Block { parts: [finest, finest, entry(:tv, 0, 0, 1).dial] }).size == 9
+}
+
+test "a derivative that's far too short or too long to matter isn't halved" {
+  var machine = pi_machine([condition("a", 1.0, [100.0, 10.0], 5.0)])
+  (from, to, cut) = each(
+    (Value(0.000001), Value(0.001), 0),
+    (Value(1), Value(100), 2),
+    (Value(1_000_000), Value(1_000_000_000), 0),
+  )
+  derivative = entry(:tv, from, to, 0.000001)
+  machine.controller.derivative = Derivative { entry: derivative, filter: :ratio(8.0) }
+  var block = Block {
+    parts: [entry(:kp, 1, 2, 0.1).dial, entry(:tn, 100, 100, 1).dial, derivative.dial],
+  }
+
+  block.derivative_effect = block.effect_on(machine.controller, machine.conditions[0].process, 0.5)
+  expect block.halves()[0].parts[cut] != block.parts[cut]
 }

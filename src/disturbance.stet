@@ -61,17 +61,22 @@ fn last_beyond(trace: Trace, distance: F64) -> F64 {
   0.0
 }
 
+fn Load.distance(self) -> F64 { @tolerance / @step / shave }
+
+fn follow(circuit: Loop, load: Load) -> Trace? {
+  transient.follow(circuit, load.distance(), least_swing / 100.0)
+}
+
 // The loop has to be stable. Returns none if its response can't be followed until it has died away.
 pub fn measure(circuit: Loop, load: Load) -> Figures? {
-  distance = load.tolerance / load.step / shave
-  trace = try transient.follow(circuit, distance, least_swing / 100.0)
+  trace = try follow(circuit, load)
   back = furthest(trace.pieces, -1.0)
   peak = max(furthest(trace.pieces, 1.0), back)
   swing = 100.0 * back / peak
   Figures {
     peak_deviation: peak * load.step * shave,
     swing_back: if swing < least_swing { 0.0 } else { swing * shave },
-    recovery_time: last_beyond(trace, distance) * shave,
+    recovery_time: last_beyond(trace, load.distance()) * shave,
   }
 }
 
@@ -91,4 +96,38 @@ pub fn exceeded(circuit: Loop, load: Load, limits: [Allowed]) -> List<Allowed> {
   if limits.is_empty() { return [] }
   figures = measure(circuit, load) else return copy limits
   limits.filter(allowed => not (figures.of(allowed.figure) <= allowed.value))
+}
+
+// The response from so many seconds after the step.
+fn pieces_after(trace: Trace, seconds: F64) -> List<Piece> {
+  from = seconds / trace.tick - trace.delay
+  var late = trace.pieces.filter(piece => piece.start + piece.width > from)
+  if edit late.first() is some(first) and first.start < from {
+    first.curve = first.curve.part((from - first.start) / first.width, 1.0)
+  }
+
+  late
+}
+
+// For each way to exceed a limit, the logarithm of the factor by which the response is too large.
+// Unlike a recovery time, that never jumps as the settings change. It only guides the search.
+pub fn excesses(circuit: Loop, load: Load, limits: [Allowed]) -> List<F64>? {
+  trace = try follow(circuit, load)
+  back = furthest(trace.pieces, -1.0)
+  peak = max(furthest(trace.pieces, 1.0), back)
+  var factors = List<F64>()
+  for Allowed { figure, value } in limits {
+    match figure {
+      :peak_deviation => factors.push(peak * load.step / value)
+      :swing_back => factors.push(100.0 * back / peak / max(value, least_swing))
+
+      // Each side counts apart, since settings that pass lie between too slow and swinging out.
+      :recovery_time => {
+        late = pieces_after(trace, value)
+        for side in [1.0, -1.0] { factors.push(furthest(late, side) / load.distance()) }
+      }
+    }
+  }
+
+  factors.map(factor => (factor * shave).ln())
 }

@@ -31,6 +31,8 @@ pub fn Machine.limits(self) -> [Allowed] {
   if @disturbance is some(given) { given.limits } else { [] }
 }
 
+pub fn Machine.without_limits(self) -> Machine { Machine { ..self, disturbance: none } }
+
 // The limits that a condition's response exceeds. Its loop has to be stable.
 pub fn Machine.exceeded_in(self, condition: Condition, controller: Transfer) -> List<Allowed> {
   given = @disturbance else return []

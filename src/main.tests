@@ -442,3 +442,103 @@ test "a response that can't be followed is inconclusive, and fails every stated 
     expect run_command("check - 0,99999 0,01", input: input).exit_code == 0
   })
 }
+
+test "tune keeps the swing back within its limit" with scenarios {
+  input = """
+    [controller]
+    form = ideal
+    Kp = 2 to 5 step 0,5
+    Tn = 60 to 200 step 10 s
+    Tv = 0 to 60 step 10 s
+    filter = ratio 8
+    [requirements]
+    peak sensitivity = 1,8
+    noise gain = 120
+    swing back = 10
+    [disturbance]
+    load step = 6
+    tolerance = 0,85
+    [condition Folie]
+    gain = 1,5
+    lags = 110 s, 60 s, 20 s
+    dead time = 5 s
+    [condition Karton]
+    gain = 1
+    lags = 225 s, 70 s, 20 s
+    dead time = 8 s
+    """
+  expected = """
+    Recommended settings:
+      Kp = 3,5
+      Tn = 160 s
+      Tv = 30 s
+      The form is ideal, and the output must fall as the measurement rises.
+
+    condition   loop    gain margin  phase margin  peak sensitivity
+    (required)  stable            -             -            <= 1,8
+    Folie       stable         4,20         43,4°              1,80
+    Karton      stable         8,83         43,0°              1,59
+
+    condition   load step  peak deviation  swing back  recovery time
+    (required)          -               -     <= 10 %              -
+    Folie             6 %            1,53         0 %          196 s
+    Karton            6 %            1,28        10 %          301 s
+
+    The noise gain is 31,50, within the limit of 120.
+
+    Limiting condition: Karton
+      With 0,8 % more integral action, it fails on swing back.
+      With Kp one step higher, Folie fails on peak sensitivity.
+      With Tn one step lower, Karton fails on swing back.
+      With Tv one step higher, Folie fails on peak sensitivity.
+
+    """
+  with_tool(() => {
+    expect run_command("tune -", input: input) == CommandResult { stdout: expected }
+  })
+}
+
+test "a late swing out of the tolerance counts against the recovery time" with scenarios {
+  input = """
+    [controller]
+    form = ideal
+    Kp = 0,1 to 2 step 0,1
+    Tn = 0,2 to 4 step 0,2 s
+    [requirements]
+    peak sensitivity = 1,8
+    noise gain = 2
+    recovery time = 5,5 s
+    [disturbance]
+    load step = 10
+    tolerance = 0,2
+    [condition PE]
+    gain = 3,8
+    lags = 1,6 s, 0,3 s
+    dead time = 0,2 s
+    """
+  expected = """
+    Recommended settings:
+      Kp = 0,5
+      Tn = 1,2 s
+      The form is ideal, and the output must fall as the measurement rises.
+
+    condition   loop    gain margin  phase margin  peak sensitivity
+    (required)  stable            -             -            <= 1,8
+    PE          stable         4,24         49,0°              1,64
+
+    condition   load step  peak deviation  swing back  recovery time
+    (required)          -               -           -       <= 5,5 s
+    PE               10 %            12,7         1 %         3,98 s
+
+    The noise gain is 0,5000, within the limit of 2.
+
+    Limiting condition: PE
+      With 17,0 % more integral action, it fails on recovery time.
+      With Kp one step higher, PE fails on recovery time.
+      With Tn one step lower, PE fails on recovery time.
+
+    """
+  with_tool(() => {
+    expect run_command("tune -", input: input) == CommandResult { stdout: expected }
+  })
+}

@@ -32,7 +32,7 @@ fn distance(min_gain: F64, max_gain: F64, angle: F64) -> F64 {
   (along * along + sin * sin).sqrt()
 }
 
-fn Zone.min_gain(self) -> F64 { min(1.0 / @gain_factor, 1.0 - @radius) }
+pub fn Zone.min_gain(self) -> F64 { min(1.0 / @gain_factor, 1.0 - @radius) }
 fn Zone.max_gain(self) -> F64 { max(@gain_factor, 1.0 + @radius) }
 
 // About what's left of the zone if the curve may be off by this share of its gain, or by this many

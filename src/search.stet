@@ -6,9 +6,14 @@
 //
 // Settings that pass only on a small island can lie between those pairs. So it ends by dividing all
 // the stronger settings into blocks, and halving each block that comes near to passing.
+//
+// With limits on the response to a load step, settings can fail by being too weak, so the rungs may
+// find no start. There it searches by the margins alone, and if that answer exceeds a limit, the
+// blocks go down from it before the rungs are tried.
 import ./blocks { Block }
 import ./controller { Settings, Transfer }
 import ./dial { Dial, Value }
+import ./disturbance
 import ./machine { Condition, Machine }
 import ./margins
 import ./nyquist { Zone }
@@ -33,6 +38,10 @@ const max_block_reach = 0.5
 // If a whole region comes near to passing, the halving stops after this many blocks.
 const max_blocks = 50_000
 
+// Following a response takes far longer than a sweep, so only this many conditions are asked
+// whether a block is beyond the limits.
+const prime_suspect_count = 8
+
 data Candidate { proportional: Value, integral: Value, derivative: Value, strength: F64 }
 
 fn Candidate.settings(self) -> Settings {
@@ -49,7 +58,8 @@ type Search {
   machine: read Machine,
   zone: Zone,
   derivatives: Dial,
-  found: List<Candidate> = [],  // Each is stronger than the one before.
+  ceiling: F64 = F64.infinity(),  // Nothing stronger keeps the margins.
+  found: List<Candidate> = [],    // Each is stronger than the one before.
   // The conditions. Those that failed last are first, as likeliest to fail next.
   suspects: List<Size>,
 }
@@ -64,11 +74,15 @@ fn Search.any_condition(edit self, is_failing: fn(Condition) -> Bool) -> Bool {
   true
 }
 
+fn Search.prime_suspects(self) -> [Size] { @suspects.first_items(prime_suspect_count) }
+
 fn Search.passes(edit self, settings: Settings) -> Bool {
   transfer = @machine.controller.transfer(settings)
-  zone = @zone
-  @machine.allows_noise_of(transfer)
-    and not @any_condition(condition => falls_short(condition, transfer, zone))
+  (machine, zone) = (@machine, @zone)
+  machine.allows_noise_of(transfer) and not @any_condition(condition => {
+    falls_short(condition, transfer, zone)
+      or not machine.exceeded_in(condition, transfer).is_empty()
+  })
 }
 
 fn Search.candidate(self, proportional: Value, integral: Value, derivative: Value) -> Candidate {
@@ -149,10 +163,21 @@ fn Search.refine(edit self) {
 // A block that's yet to be tried, with the strength of its strongest settings.
 data Lead { strength: F64, reach: F64, block: Block }
 
-// Returns none if all of the block is too noisy.
-fn Search.lead(self, block: Block) -> Lead? {
+// Returns none if all of the block is too noisy, or above the ceiling.
+fn Search.lead(self, take block: Block) -> Lead? {
   corners = block.corners(@machine.controller)
   if not corners.any(corner => @machine.allows_noise_of(corner)) { return none }
+  if corners.all(corner => corner.i > @ceiling) { return none }
+
+  // With limits, the blocks have no answer from the rungs to beat, so they have to cover far more.
+  if not @machine.limits().is_empty() {
+    effects = @prime_suspects().map(at => {
+      block.effect_on(@machine.controller, @machine.conditions[at].process, @zone.min_gain())
+    })
+
+    block.derivative_effect = effects.max() else panic("a machine has a condition")
+  }
+
   Lead { strength: try corners.map(corner => corner.i).max(), reach: block.reach(), block }
 }
 
@@ -177,6 +202,32 @@ fn Search.is_hopeless(edit self, block: Block) -> Bool {
   })
 }
 
+fn Search.excesses(self, condition: Condition, transfer: Transfer) -> List<F64>? {
+  (given, circuit) = (try @machine.disturbance, condition.under(transfer))
+  if nyquist.stability(circuit) is not :stable { return none }
+  disturbance.excesses(circuit, given.load_in(condition), given.limits)
+}
+
+// Whether the condition exceeds a limit in one way at all of a block's corners, and at its center
+// by more than any corner adds to that. So the excess can't dip to 0 in between, unless it bends
+// both ways.
+fn Search.exceeds_throughout(self, condition: Condition, block: Block) -> Bool {
+  center = @excesses(condition, block.center(@machine.controller)) else return false
+  var exceeded = List.filled_by(center.size, at => at).filter(at => center[at] > 0.0)
+  for corner in block.corners(@machine.controller) {
+    if exceeded.is_empty() { return false }
+    excesses = @excesses(condition, corner) else return false
+    exceeded.retain(at => 0.0 < excesses[at] < 2.0 * center[at])
+  }
+
+  not exceeded.is_empty()
+}
+
+fn Search.is_beyond_limits(self, block: Block) -> Bool {
+  not @machine.limits().is_empty()
+    and @prime_suspects().any(at => @exceeds_throughout(@machine.conditions[at], block))
+}
+
 // Goes from the strongest settings down, until no block is left that could beat the best.
 fn Search.try_blocks(edit self) {
   controller = @machine.controller
@@ -187,7 +238,7 @@ fn Search.try_blocks(edit self) {
     Lead { strength, reach, block } = leads.pop(comes_first) else return
     if strength < @target(block_resolution) { return }
     if reach < max_block_reach {
-      if @is_hopeless(block) { continue }
+      if @is_hopeless(block) or @is_beyond_limits(block) { continue }
       [proportional, integral, derivative] = block.middle()
       candidate = @candidate(proportional, integral, derivative)
       if candidate.strength >= @target(block_resolution) { _ = @adopts(candidate) }
@@ -199,21 +250,32 @@ fn Search.try_blocks(edit self) {
   }
 }
 
+// Each pass is quicker for having the last one's answer to beat.
+fn Search.try_rungs(edit self) {
+  proportionals = @machine.controller.proportional.dial
+  for count in [rough_count, fine_count] {
+    found_before = @found.size
+    @try_pairs(rungs.across(proportionals, count), rungs.across(@derivatives, count))
+    if @found.size > found_before { @refine() }
+  }
+}
+
 fn candidates(machine: Machine, derivatives: Dial) -> List<Candidate> {
   suspects: List<Size> = List.filled_by(machine.conditions.size, at => at)
   var search = Search { machine, zone: margins.zone_of(machine.margins), derivatives, suspects }
-  proportionals = machine.controller.proportional.dial
-
-  // Each pass is quicker for having the last one's answer to beat.
-  for count in [rough_count, fine_count] {
-    found_before = search.found.size
-    search.try_pairs(rungs.across(proportionals, count), rungs.across(derivatives, count))
-    if search.found.size > found_before { search.refine() }
+  if machine.limits().is_empty() {
+    search.try_rungs()
+    found_on_rungs = search.found.size
+    search.try_blocks()
+    if search.found.size > found_on_rungs { search.refine() }
+  } else {
+    top = candidates(machine.without_limits(), derivatives).last() else return []
+    if search.adopts(top) { return search.found }
+    search.ceiling = top.strength * (1.0 + block_resolution)
+    search.try_blocks()
+    search.refine()
+    search.try_rungs()
   }
-
-  found_on_rungs = search.found.size
-  search.try_blocks()
-  if search.found.size > found_on_rungs { search.refine() }
 
   search.found
 }

@@ -1,6 +1,7 @@
 import random
 import ./controller { Controller, Derivative, Form }
-import ./machine { Condition }
+import ./disturbance { Allowed, Figure, Load }
+import ./machine { Condition, Disturbance }
 import ./machine_file
 import ./margins { Required }
 import ./model { Drawn, sampled_count, sampled_margins, spread }
@@ -91,7 +92,10 @@ fn passes_above(machine: Machine, settings: Settings, strength: F64) -> Bool {
 
 test "on short dials, trying every setting finds nothing stronger" (drawn: DrawnMachine) {
   set_time_limit(120s)
-  machine = drawn.with_steps(12)
+  expect_none_stronger(drawn.with_steps(12))
+}
+
+fn expect_none_stronger(machine: Machine) {
   bar = strength_found(machine) * 1.0002
   for proportional in values_of(machine.controller.proportional.dial) {
     for integral in values_of(machine.controller.integral.dial) {
@@ -429,4 +433,82 @@ test "the derivative stays off if the strongest integral action in range passes 
   if verdict.approve(machine, known) is not none {
     expect strongest(machine)?.settings.derivative == 0
   }
+}
+
+// Which limits are stated, in the order of the figures, and how tight the tolerance is.
+data DrawnLimits { stated: [Bool; 3], tightness: u8 }
+
+// Allows just more than these settings' figures, so that weaker and stronger ones both tend to
+// fail.
+fn limited_to(take machine: Machine, settings: Settings, drawn: DrawnLimits) -> Machine? {
+  transfer = machine.controller.transfer(settings)
+  circuits = machine.conditions.map(each => each.under(transfer))
+  first = try disturbance.measure(circuits[0], Load { step: 1.0, tolerance: 1.0 })
+  load = Load { step: 1.0, tolerance: first.peak_deviation * spread(drawn.tightness, 0.005, 0.9) }
+  all = circuits.filter_map(circuit => disturbance.measure(circuit, load))
+  var limits = List<Allowed>()
+  for at, figure in Figure.all {
+    if drawn.stated[at] or not drawn.stated.has(true) {
+      limits.push(Allowed { figure, value: 1.001 * (try all.map(each => each.of(figure)).max()) })
+    }
+  }
+
+  machine.disturbance = Disturbance { load, limits }
+  machine
+}
+
+fn passing_settings(machine: Machine, edit rng: random.Rng) -> Settings? {
+  for _ in 0..100 {
+    settings = Settings {
+      proportional: anywhere(machine.controller.proportional.dial, edit rng),
+      integral: anywhere(machine.controller.integral.dial, edit rng),
+      derivative: anywhere(derivative_dial(machine), edit rng),
+    }
+
+    if verdict.approve(machine, settings) is not none { return settings }
+  }
+
+  none
+}
+
+test "with limits on short dials, trying every setting finds nothing stronger" (
+  drawn: DrawnMachine,
+  limits: DrawnLimits,
+  seed: u64,
+) {
+  set_time_limit(120s)
+  var rng = random.new(seed)
+  free = drawn.with_steps(12)
+  known = passing_settings(free, edit rng) else return
+  expect_none_stronger(limited_to(free, known, limits) else panic("the response dies away"))
+}
+
+test "with limits on long dials, known settings and a search from them don't win by 1%" (
+  convention: Convention,
+  limits: DrawnLimits,
+  seed: u64,
+) {
+  set_time_limit(300s)
+  var rng = random.new(seed)
+  var sheet = Sheet.draw(edit rng, convention)
+  sheet.products.truncate(2)
+  free = machine_file.parse(sheet.text())
+  known = passing_settings(free, edit rng) else return
+  machine = limited_to(free, known, limits) else panic("the response dies away")
+  expect verdict.approve(machine, known) is not none
+  expect strength_by_chance(machine, known, 1000) < strength_found(machine) * 1.01
+}
+
+test "settings that recover in time only between too slow and swinging out are found" {
+  machine = machine_of(
+    "form = ideal; Kp = 0 to 8.8 step 0.25; Tn = 412 to 10598 step 1000 s;"
+      + "Tv = 0 to 39992 step 10 s; filter = 917.738465 s",
+    "noise gain = 6.934926; gain margin = 1.205679; phase margin = 56.115913; swing back = 0.1444;"
+      + "recovery time = 54859 s; [disturbance]; load step = 1000; tolerance = 0.927926",
+    ["gain = 0.076434; lags = 3506.81545 s; dead time = 10290.637415 s"],
+  )
+
+  known = Settings { proportional: 3.25, integral: 5000, derivative: 110 }
+  expect verdict.approve(machine, known) is not none
+  expect strength_found(machine) >= machine.controller.transfer(known).i
 }

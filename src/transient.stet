@@ -74,17 +74,38 @@ fn Chain.stored(self, state: State, peak: F64) -> F64 {
     + state.load.abs() * peak
 }
 
+// What each term of a curve becomes under a linear map.
+type Images = [Curve; term_count]
+
+fn mapped(curve: Curve, images: Images) -> Curve {
+  var sum = Curve {}
+  for k, image in images { sum = sum.plus(image, curve.terms[k]) }
+  sum
+}
+
 // What's measured of a piece within its own step, if the dead time is this share of the step.
-fn echo(curve: Curve, share: F64) -> Curve { curve.part(0.0, 1.0 - share).placed(share, 1.0) }
+fn echo_of(share: F64) -> Images {
+  var images = [Curve {}; term_count]
+  for k in 0..term_count {
+    images[k] = Curve.single(k, 1.0).part(0.0, 1.0 - share).placed(share, 1.0)
+  }
+
+  images
+}
+
+// For steps of 1, 2, 4 and more dead times. The last has no delay, which is all that floats can
+// tell of a longer step.
+const echoes: List<Images> =
+  List.filled_by(64, level => echo_of(1.0.ldexp(-level))) + [echo_of(0.0)]
 
 // A piece that's longer than the dead time acts on itself. This returns what each term of a piece
 // without that echo becomes with it, by Gauss-Jordan elimination.
-fn Chain.closed(self, seconds: F64, share: F64) -> [Curve; term_count] {
+fn Chain.closed(self, seconds: F64, echo: Images) -> Images {
   var closed = [Curve {}; term_count], open = [Curve {}; term_count]
   for k in 0..term_count {
     var state = @at_rest()
     closed[k] = Curve.single(k, 1.0)
-    open[k] = closed[k].plus(@advance(edit state, echo(closed[k], share), seconds), -1.0)
+    open[k] = closed[k].plus(@advance(edit state, echo[k], seconds), -1.0)
   }
 
   for k in 0..term_count {
@@ -109,8 +130,8 @@ type Follower {
   trace: Trace,
   state: State,
   now: F64 = 0.0,
-  oldest: Size = 0,  // The first piece that hasn't been measured in full.
-  closed: Map<Int, [Curve; term_count]> = Map(),  // For steps of 2 to the power of the key.
+  oldest: Size = 0,                  // The first piece that hasn't been measured in full.
+  closed: Map<Int, Images> = Map(),  // For steps of 2 to the power of the key.
 }
 
 // What's measured of the earlier pieces in the next step. Returns none if the step is more than
@@ -132,19 +153,15 @@ fn Follower.measured(self, width: F64) -> Curve? {
 // The piece of 2 to the power of `level` ticks that comes next, and the state after it.
 fn Follower.attempt(edit self, level: Int) -> (Piece, State)? {
   width = 1.0.ldexp(level)
-  (seconds, share) = (width * @trace.tick, @trace.delay / width)
+  seconds = width * @trace.tick
   measured = try @measured(width)
   var state = copy @state
   var curve = @chain.advance(edit state, measured, seconds)
-  if share < 1.0 {
-    open = curve
-    curve = Curve {}
-    for k, closed in @closed.get_or_insert_by(level, () => @chain.closed(seconds, share)) {
-      curve = curve.plus(closed, open.terms[k])
-    }
-
+  if width > @trace.delay {
+    echo = echoes[if @trace.delay > 0.0 and level < echoes.size { level } else { echoes.size - 1 }]
+    curve = mapped(curve, @closed.get_or_insert_by(level, () => @chain.closed(seconds, echo)))
     state = copy @state
-    _ = @chain.advance(edit state, measured.plus(echo(curve, share)), seconds)
+    _ = @chain.advance(edit state, measured.plus(mapped(curve, echo)), seconds)
   }
 
   (Piece { start: @now, width, curve }, state)
