@@ -542,3 +542,73 @@ test "a late swing out of the tolerance counts against the recovery time" with s
     expect run_command("tune -", input: input) == CommandResult { stdout: expected }
   })
 }
+
+test "if only the limits stand in the way, tune shows how far off they are" with scenarios {
+  input = """
+    [controller]
+    form = ideal
+    Kp = 2 to 5 step 0,5
+    Tn = 60 to 200 step 10 s
+    Tv = 0 to 60 step 10 s
+    filter = ratio 8
+    [requirements]
+    peak sensitivity = 1,8
+    noise gain = 120
+    peak deviation = 1
+    recovery time = 3600 s
+    [disturbance]
+    load step = 5
+    tolerance = 0,84
+    [condition Folie]
+    gain = 1,5
+    lags = 120 s, 60 s, 20 s
+    dead time = 5 s
+    [condition Karton]
+    gain = 1,1
+    lags = 200 s, 70 s, 20 s
+    dead time = 8 s
+    """
+  expected = """
+    No settings were found that pass. This is how the strongest settings that keep the margins and the noise limit do:
+
+    condition   loop    gain margin  phase margin  peak sensitivity
+    (required)  stable            -             -            <= 1,8
+    Folie       stable         3,68         44,9°              1,79
+    Karton      stable         6,43         34,5°              1,76
+
+    condition   load step  peak deviation  swing back  recovery time
+    (required)          -            <= 1           -      <= 3600 s
+    Folie             5 %            1,13         6 %          165 s
+    Karton            5 %            1,02        32 %          229 s
+
+    The noise gain is 31,50, within the limit of 120.
+    Folie fails on peak deviation.
+    Karton fails on peak deviation.
+
+    """
+  with_tool(() => {
+    expect run_command("tune -", input: input) == CommandResult { exit_code: 1, stdout: expected }
+  })
+}
+
+test "with limits, tune still evaluates the weakest settings if none keep the margins"
+    with scenarios {
+  limited = "[disturbance]\nload step = 5\ntolerance = 1\n[requirements]\nswing back = 10"
+  input = tension.replace("gain = 18", "gain = 18000000").replace("[requirements]", limited)
+  with_tool(() => {
+    ran = run_command("tune -", input: input)
+    expect ran.exit_code == 1 and printed_settings(ran.stdout) == ""
+    expect ran.stdout.contains("the controller's weakest settings")
+      and ran.stdout.contains("<= 10 %")
+  })
+}
+
+test "a limit needs a disturbance, and a disturbance needs a tolerance" with scenarios {
+  input = oven.replace("[requirements]", "[requirements]\nswing back = 10")
+  with_tool(() => {
+    expect run_command("tune -", input: input)
+      == refusal("line 12: swing back: needs a [disturbance] section")
+    expect run_command("check - 40 300 20", input: input + "[disturbance]\nload step = 6")
+      == refusal("line 32: [disturbance] needs a line for tolerance")
+  })
+}

@@ -9,6 +9,7 @@ import ./margins { Margin }
 import ./number { Mark }
 import ./nyquist
 import ./response { Loop }
+import ./search
 import ./verdict { Approved, Fault }
 
 // Fifteen digits hold any number in a file. They hide the rounding that makes 1.1 min a hair over
@@ -203,6 +204,14 @@ pub fn recommended(approved: Approved) -> Text { approval("Recommended settings:
 
 // It shows no settings, so that none can be copied by mistake.
 pub fn nothing_found(machine: Machine) -> Text {
+  if not machine.limits().is_empty() {
+    unlimited = machine.without_limits()
+    if search.strongest(unlimited) is some(strongest) {
+      return "No settings were found that pass. This is how the strongest settings that keep the margins and the noise limit do:\n\n"
+        + evaluation(machine, strongest.settings)
+    }
+  }
+
   "No settings were found that pass. This is how even the controller's weakest settings do:\n\n"
     + evaluation(machine, machine.controller.weakest())
 }
