@@ -2,9 +2,12 @@
 // call the program.
 import ./model { Figures, boundary, sampled_count, sampled_margins }
 import ./sheets { Pid, Product, Sheet, margin_labels, millionths, real }
+import ./stepped { Record }
 
 // Within this share of a limit, the model can't tell whether it's kept.
 const doubt = 1e-6
+
+pub const figure_labels: List<Text> = ["peak deviation", "swing back", "recovery time"]
 
 // A number in the report has to have the file's decimal mark.
 fn Sheet.read_number(self, word: Str) -> F64 {
@@ -191,4 +194,42 @@ fn expect_obstacle(sheet: Sheet, values: [Int], at: Size, report: Str) {
 pub fn expect_limits(sheet: Sheet, values: [Int], report: Str) {
   expect_limiting_condition(sheet, sheet.pid(values), report)
   for at in 0..values.size { expect_obstacle(sheet, values, at, report) }
+}
+
+// The least and the most that the model allows for the peak deviation, the swing back and the
+// recovery time. The last jumps where a swing just touches the tolerance.
+pub fn figure_ranges(record: Record, step: F64, tolerance: F64) -> [(F64, F64); 3] {
+  (peak, swing) = (record.peak() * step, record.swing())
+  [
+    (peak * 0.999, peak * 1.001),
+    (if swing < 0.11 { 0.0 } else { swing - 0.1 }, if swing < 0.09 { 0.0 } else { swing + 0.1 }),
+    (
+      record.recovery(tolerance / step * 1.001) * 0.999,
+      record.recovery(tolerance / step * 0.999) * 1.001,
+    ),
+  ]
+}
+
+// A product's figures are rounded up, and it's said to fail on just the limits that they exceed.
+pub fn expect_figures(
+  sheet: Sheet,
+  product: Product,
+  ranges: [(F64, F64); 3],
+  limits: [Int],
+  report: Str,
+) {
+  (_, some(rest)) = report.cut_text("  load step  ") else panic("it has no second table")
+  (table_text, some(failures)) = rest.cut_text("\n\nThe noise") else panic("it has no noise")
+  row = rest_of_line(table_text, "{product.name} ") else panic("{product.name} has no row")
+  [_, "%", peak, swing, "%", recovery, "s"] = row.words().list() else panic("it says {row}")
+  fault = rest_of_line(failures, "{product.name} ") else ""
+  for at, cell in [peak, swing, recovery] {
+    (least, most) = ranges[at]
+    expect least <= sheet.read_number(cell) <= if at == 1 { most.ceil() } else { most * 1.01 }
+    if fault.contains(figure_labels[at]) {
+      expect most > real(limits[at])
+    } else {
+      expect least <= real(limits[at])
+    }
+  }
 }

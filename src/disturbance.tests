@@ -99,3 +99,26 @@ test "the figures are the slow model's, in any convention" (
   expect figures.recovery_time >= record.recovery(tolerance * 1.001) * (1.0 - 5e-4)
   expect figures.recovery_time <= record.recovery(tolerance * 0.999) * (1.0 + 5e-4)
 }
+
+test "a loop with a fair margin gets its figures, however far apart its times and gains are" (
+  bytes: [u8; 10],
+  lag_count: u8,
+  has_derivative: Bool,
+  has_dead_time: Bool,
+) {
+  lags = List.filled_by(Int(lag_count) % 4, at => spread(bytes[at], 1e-6, 1e9))
+  dead_time = if has_dead_time or lags.is_empty() { spread(bytes[3], 1e-6, 1e6) } else { 0.0 }
+  process = Process { gain: spread(bytes[4], 1e-6, 1e6), lags, dead_time }
+  (p, rate) = (spread(bytes[5], 1e-6, 1e6), spread(bytes[6], 1e-12, 1e6))
+  time = if has_derivative { spread(bytes[7], 1e-6, 1e9) } else { 0.0 }
+  filter = time / spread(bytes[8], 0.01, 1000.0)
+  transfer = Transfer { p: p * (1.0 + rate * filter), i: p * rate, d: p * (time + filter), filter }
+  circuit = Loop { controller: transfer, process }
+  if nyquist.sweep(circuit, nyquist.Zone { radius: 0.05 }) != 0 { return }
+
+  // The integral action ends by making up for the load, so the response's area is 1 / i.
+  tolerance = spread(bytes[9], 1e-15, 1e15)
+  trace = follow(circuit, Load { step: 1.0, tolerance }) else panic("it dies away")
+  area = trace.pieces.sum(piece => piece.curve.mean() * piece.width * trace.tick)
+  expect (area * transfer.i).is_near(1.0, 1e-4)
+}

@@ -2,7 +2,9 @@
 import random
 import server/scenarios { CommandResult, run_command, start_command }
 import ./audit
-import ./sheets { Convention, Sheet }
+import ./model { sampled_count, spread }
+import ./sheets { Convention, Sheet, millionths }
+import ./stepped
 
 const oven: Str = embed "../examples/oven.txt"
 const tension: Str = embed "../examples/tension.txt"
@@ -610,5 +612,43 @@ test "a limit needs a disturbance, and a disturbance needs a tolerance" with sce
       == refusal("line 12: swing back: needs a [disturbance] section")
     expect run_command("check - 40 300 20", input: input + "[disturbance]\nload step = 6")
       == refusal("line 32: [disturbance] needs a line for tolerance")
+  })
+}
+
+test "what check says of a generated file's load step is true by the slow model" (
+  convention: Convention,
+  seed: u64,
+  shares: [u8; 4],
+  has_own_step: Bool,
+) with scenarios {
+  set_time_limit(120s)
+  var rng = random.new(seed)
+  sheet = Sheet.draw(edit rng, convention)
+  values = sheet.draw_values(edit rng)
+  (pid, product) = (sheet.pid(values), sheet.products[sheet.products.size - 1])
+  if sampled_count(pid, product.process()) != 0 { return }
+  record = stepped.record(pid, product.process(), 1e-5, 40.0, 200_000) else return
+  step = if has_own_step { 700.0 } else { 400.0 }
+  tolerance = millionths(step * record.peak() * spread(shares[3], 0.01, 1.5))
+  ranges = audit.figure_ranges(record, step, sheets.real(tolerance))
+  var limits = List.filled_by(3, at => 1 + millionths(ranges[at].1 * spread(shares[at], 0.9, 1.2)))
+  limits[1] = min(limits[1], 100_000_000)
+
+  var lines =
+    "[disturbance]\nload step = 400\ntolerance = {sheet.spell(tolerance)}\n[requirements]\n"
+  for at in reverse 0..3 {
+    lines.add(
+      "{audit.figure_labels[at]} = {sheet.spell(limits[at])}{if at == 2 { " s" } else { "" }}\n"
+    )
+  }
+
+  input = sheet.text().replace("[requirements]\n", lines)
+    + if has_own_step { "load step = 700" } else { "" }
+  with_tool(() => {
+    ran = run_command("check - {values.map(value => sheet.spell(value)).join(" ")}", input: input)
+    audit.expect_figures(sheet, product, ranges, limits, ran.stdout)
+    for at, (least, _) in ranges {
+      if least > sheets.real(limits[at]) { expect ran.exit_code == 1 }
+    }
   })
 }
