@@ -1,5 +1,6 @@
 #!/bin/sh
-# Tunes for 2,000 conditions, on dials with as many steps as a file can give them.
+# Tunes for 2,000 conditions, on dials with as many steps as a file can give them. Then it does so
+# again with limits on the response to a load step.
 set -eu
 
 cat > machine <<END
@@ -31,3 +32,13 @@ grep -q '^Limiting condition: product' tuned
 
 "$PROGRAM" check machine $(awk '$2 == "=" { print $3 }' tuned) > checked
 [ "$(tail -n +2 tuned)" = "$(tail -n +2 checked)" ]
+
+awk '$0 == "[requirements]" {
+  print "[disturbance]\nload step = 5\ntolerance = 0,5\n" $0
+  print "peak deviation = 20\nswing back = 5\nrecovery time = 1 h"
+  next
+} { print }' machine > limited
+
+"$PROGRAM" tune limited > tuned
+[ "$(grep -c '^product [0-9]* *5 % .* [0-5] % ' tuned)" = 2000 ]
+grep -q 'more integral action, it fails on swing back' tuned

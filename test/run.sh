@@ -24,6 +24,10 @@ expect_exit 0 "$PROGRAM" tune "$examples/tension.txt"
 expect_text out 'Ki = 0.356 /s'
 expect_text out 'Limiting condition: aluminium foil'
 
+expect_exit 0 "$PROGRAM" tune "$examples/oven_load.txt"
+expect_text out 'Tn = 285 s'
+expect_text out 'more integral action, it fails on swing back'
+
 expect_exit 0 "$PROGRAM" check "$examples/oven.txt" 40 300 20
 expect_text out 'These settings pass'
 
