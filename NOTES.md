@@ -34,6 +34,7 @@ None.
   them after the margins: peak deviation, swing back, recovery time.
 - The swing back is shown rounded up to a whole percent. The peak deviation and the recovery time are
   rounded up to three significant digits, and keep their trailing zeros. Times are in seconds.
+- A peak deviation that's less than 0.001% above the gain times the load step is taken as just that.
 - A loop that isn't shown to be stable has `-` for those figures. A response that can't be followed
   until it has died away is `inconclusive`, and fails every stated limit.
 - A limit, or a condition's `load step`, is refused without `[disturbance]`.

@@ -23,6 +23,9 @@ const least_swing = 0.1
 // from passing it by the rounding of floats.
 const shave = 1.0 - 1e-12
 
+// A followed response is off by less than this share of its size.
+const fit_error = 1e-5
+
 pub fn Figures.of(self, figure: Figure) -> F64 {
   match figure {
     :peak_deviation => @peak_deviation
@@ -42,6 +45,14 @@ fn furthest(pieces: [Piece], side: F64) -> F64 {
   }
 
   most
+}
+
+// The peak, and the furthest that the response swings back. In a long dead time it levels off at
+// the process's gain, which is often a round number. The error of a fit mustn't carry it past that.
+fn extremes(trace: Trace, circuit: Loop) -> (F64, F64) {
+  (gain, back) = (circuit.process.gain.abs(), furthest(trace.pieces, -1.0))
+  pushed = furthest(trace.pieces, 1.0)
+  (max(if gain < pushed < gain * (1.0 + fit_error) { gain } else { pushed }, back), back)
 }
 
 // The seconds from the step until the response is within this distance of 0 for good.
@@ -70,13 +81,16 @@ fn follow(circuit: Loop, load: Load) -> Trace? {
 // The loop has to be stable. Returns none if its response can't be followed until it has died away.
 pub fn measure(circuit: Loop, load: Load) -> Figures? {
   trace = try follow(circuit, load)
-  back = furthest(trace.pieces, -1.0)
-  peak = max(furthest(trace.pieces, 1.0), back)
+  (peak, back) = extremes(trace, circuit)
   swing = 100.0 * back / peak
   Figures {
     peak_deviation: peak * load.step * shave,
     swing_back: if swing < least_swing { 0.0 } else { swing * shave },
-    recovery_time: last_beyond(trace, load.distance()) * shave,
+    recovery_time: if peak <= load.distance() {
+      0.0
+    } else {
+      last_beyond(trace, load.distance()) * shave
+    },
   }
 }
 
@@ -113,8 +127,7 @@ fn pieces_after(trace: Trace, seconds: F64) -> List<Piece> {
 // Unlike a recovery time, that never jumps as the settings change. It only guides the search.
 pub fn excesses(circuit: Loop, load: Load, limits: [Allowed]) -> List<F64>? {
   trace = try follow(circuit, load)
-  back = furthest(trace.pieces, -1.0)
-  peak = max(furthest(trace.pieces, 1.0), back)
+  (peak, back) = extremes(trace, circuit)
   var factors = List<F64>()
   for Allowed { figure, value } in limits {
     match figure {

@@ -72,6 +72,13 @@ test "a pure dead time's exact figures aren't pushed up by rounding" {
   expect figures_of(0.5, 0.01, process, Load { step: 3.0, tolerance: 3.3 }).recovery_time == 0.0
 }
 
+test "a response that levels off in a long dead time peaks at just the gain times the step" {
+  lags: List<F64> = [each(1e-6, 0.01, 1.0, 3.0), each(0.0, 0.1, 2.0)]
+  process = Process { gain: 2.0, lags, dead_time: 100.0 }
+  figures = figures_of(0.1, 0.001, process, Load { step: 5.0, tolerance: 10.0 })
+  expect 9.9999 < figures.peak_deviation <= 10.0 and figures.recovery_time == 0.0
+}
+
 test "the figures are the slow model's, in any convention" (
   convention: Convention,
   seed: u64,
