@@ -1,7 +1,9 @@
 # Notes
 
 ## Open questions
-None.
+- Should a cautious start be let off the limits on a load step's response? Less gain usually means a
+  higher peak and a slower recovery, so such limits often rule one out. The ticket doesn't lift
+  rule 8, so for now they count.
 
 ## Rules that must always hold
 1. Settings are recommended only if every condition that I listed is stable and meets my margins.
@@ -11,10 +13,12 @@ None.
    what they mean on my controller.
 5. Recommended settings never amplify noise beyond my limit.
 6. A number or a line in my file is never read as something that I didn't mean, or skipped.
-7. No settings that pass everything have noticeably stronger integral action than the recommended
-   ones.
+7. No settings that pass everything have noticeably stronger integral action than those
+   recommended at the top of the report. Only a cautious start is deliberately weaker.
 8. Settings are recommended, or pass, only if every condition meets every limit that I stated on its
    response to a load step, however late it swings back or leaves the tolerance again.
+9. No action of a cautious start is stronger than the share that I asked for.
+10. The rest of the report, and its exit code, are the same with `--cautious` as without it.
 
 ## Other rules
 - The margins have no defaults, and the peak sensitivity is optional. The text is English.
@@ -40,6 +44,10 @@ None.
 - A limit, or a condition's `load step`, is refused without `[disturbance]`.
 - When no settings are found, the report prints none. It evaluates the strongest that keep the
   margins and the noise limit, or the controller's weakest if none do.
+- A cautious start is a recommendation, so rules 1 to 5 and 8 hold for it. If its rounded settings
+  break one, none is recommended, and the report doesn't say why.
+- A cautious start's Kd may come to 0, if its range starts there.
+- `--cautious` is refused if it's given twice.
 - Numbers have at most six decimal places, and go up to a billion. They're never rounded to fit.
 - A number such as 1.200 is refused, since it may mean 1200, and so is a file with both decimal
   commas and points. `check` accepts 1.200 only if the file has decimal points and the setting's
