@@ -1,0 +1,58 @@
+// Deliberately weaker settings, for a start on a running line.
+import ./controller { Controller, Entry, Settings }
+import ./number { Number }
+import ./verdict { Approved }
+
+// The share of the gain to start with.
+pub type Percent = Int where 1 <= it <= 99
+
+// `weaker` is the step that's nearest to the value's share, on its weak side.
+spec fn is_share(entry: Entry, value: Number, percent: Percent, weaker: Number) -> Bool {
+  (full, part, step) = (value.units, weaker.units, entry.dial.step.units)
+  match entry.symbol {
+    :kp | :ki | :kd => part % step == 0 and part * 100 <= full * percent < (part + step) * 100
+    :xp => part % step == 0 and (part - step) * percent < full * 100 <= part * percent
+    :tn | :repeats | :tv => part == full
+  }
+}
+
+// The result may be outside the entry's range.
+fn weakened_value(entry: Entry, value: Number, percent: Percent) -> Number {
+  claim is_share(entry, value, percent, result)
+
+  step = entry.dial.step
+  match entry.symbol {
+    :kp | :ki | :kd => step * (value.units * percent).floor_div(step.units * 100)
+    :xp => step * (value.units * 100).ceil_div(step.units * percent)
+    :tn | :repeats | :tv => value  // Their actions shrink with the gain.
+  }
+}
+
+fn weakened(controller: Controller, full: Settings, percent: Percent) -> Settings {
+  claim is_share(controller.proportional, full.proportional, percent, result.proportional)
+  claim is_share(controller.integral, full.integral, percent, result.integral)
+  claim match controller.derivative {
+    some(given) => is_share(given.entry, full.derivative, percent, result.derivative)
+    none => result.derivative == 0
+  }
+
+  Settings {
+    proportional: weakened_value(controller.proportional, full.proportional, percent),
+    integral: weakened_value(controller.integral, full.integral, percent),
+    derivative: match controller.derivative {
+      some(derivative) => weakened_value(derivative.entry, full.derivative, percent)
+      none => 0
+    },
+  }
+}
+
+// Less gain can lose a margin, exceed a limit or even make a loop unstable. So these settings go
+// through the final check like any others. That also refuses a Kp or Ki of 0, which no dial has.
+pub fn start(full: Approved, percent: Percent) -> Approved? {
+  claim identical(
+    result,
+    verdict.approve(full.machine, weakened(full.machine.controller, full.settings, percent)),
+  )
+
+  verdict.approve(full.machine, weakened(full.machine.controller, full.settings, percent))
+}
