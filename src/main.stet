@@ -2,22 +2,29 @@
 import cli
 import io
 import system
+import ./cautious { Percent }
 import ./machine { Machine }
 import ./machine_file
 import ./report
 import ./search
 import ./sections { Mistake }
 import ./typed_settings { Refusal }
-import ./verdict
+import ./verdict { Approved }
 
 // Tunes a PID controller for all of a machine's operating conditions. FILE describes the machine.
+// With --cautious PERCENT, tune adds weaker settings for a cautious start.
 data Options { command: Command }
 
 type Command =
-  | tune(file: cli.FileOrDash)  // find the settings with the strongest integral action
+  | tune(file: cli.FileOrDash, TuneOptions)  // find the settings with the strongest integral action
   | check(file: cli.FileOrDash, settings: List<Text>)  // evaluate the P, I and D that you give
 
+data TuneOptions {
+  cautious: Percent?,  // add settings for a cautious start, at this share of the gain
+}
+
 Options is cli.Cli { command as "COMMAND" }
+TuneOptions is cli.Cli { cautious as "--cautious PERCENT" }
 
 data Answer { text: Text, has_passed: Bool }
 
@@ -26,14 +33,29 @@ fn read_machine(file: cli.FileOrDash) -> Machine {
   machine_file.parse(input.read_all())
 }
 
-fn tune(machine: Machine) -> Answer {
+fn cautious_part(approved: Approved, wanted: Percent?) -> Text {
+  claim result == match wanted {
+    some(percent) => report.cautious_start(cautious.start(approved, percent), percent)
+    none => ""
+  }
+
+  percent = wanted else return ""
+  report.cautious_start(cautious.start(approved, percent), percent)
+}
+
+fn tune(machine: Machine, options: TuneOptions) -> Answer {
+  // A cautious start only adds to the end of a report that recommends settings.
   claim match search.strongest(machine) {
-    some(approved) => result.has_passed and result.text == report.recommended(approved)
+    some(approved) => result.has_passed
+      and result.text == report.recommended(approved) + cautious_part(approved, options.cautious)
     none => not result.has_passed and result.text == report.nothing_found(machine)
   }
 
   match search.strongest(machine) {
-    some(approved) => Answer { text: report.recommended(approved), has_passed: true }
+    some(approved) => Answer {
+      text: report.recommended(approved) + cautious_part(approved, options.cautious),
+      has_passed: true,
+    }
     none => Answer { text: report.nothing_found(machine), has_passed: false }
   }
 }
@@ -58,14 +80,14 @@ fn run(command: Command) -> Answer {
   claim if succeeds {
     read_machine returned _ and every read_machine returned machine {
       match command {
-        :tune(_) => result == tune(machine)
+        :tune(_, options) => result == tune(machine, options)
         :check(_, settings) => result == check(machine, settings)
       }
     }
   }
 
   match command {
-    :tune(file) => tune(read_machine(file))
+    :tune(file, options) => tune(read_machine(file), options)
     :check(file, settings) => check(read_machine(file), settings)
   }
 }
@@ -81,7 +103,7 @@ fn main() -> u8 {
 
   claim if result == 0 { run never failed }
 
-  options = cli.read<Options>("looptune") catch e { return cli.report(e) }
+  options = cli.read<Options>("looptune", reject_repeats: true) catch e { return cli.report(e) }
   answer = run(options.command) catch e {
     return match e {
       io.Error(reason) => io.report(2, "looptune: {reason}")

@@ -7,6 +7,7 @@ import ./sheets { Convention, Sheet, millionths }
 import ./stepped
 
 const oven: Str = embed "../examples/oven.txt"
+const oven_load: Str = embed "../examples/oven_load.txt"
 const tension: Str = embed "../examples/tension.txt"
 
 fn with_tool(scene: fn()) {
@@ -650,5 +651,176 @@ test "what check says of a generated file's load step is true by the slow model"
     for at, (least, _) in ranges {
       if least > sheets.real(limits[at]) { expect ran.exit_code == 1 }
     }
+  })
+}
+
+// The option adds just these settings to the report. If there are none, it says so.
+fn expect_start(input: Str, percent: Int, settings: [Str]) {
+  plain = run_command("tune -", input: input)
+  added = if settings.is_empty() {
+    "No cautious start is recommended at {percent} % of the gain."
+  } else {
+    "Recommended for a cautious start, at {percent} % of the gain:\n  {settings.join("\n  ")}"
+  }
+
+  expect run_command("tune - --cautious {percent}", input: input)
+    == CommandResult { stdout: "{plain.stdout}\n{added}\n" }
+}
+
+test "a cautious start follows the report" with scenarios {
+  with_tool(() => expect_start(oven, 50, ["Xp = 26,2 %", "Tn = 224 s", "Tv = 20 s"]))
+}
+
+test "--cautious goes before or after the file, and leaves the repeats alone" with scenarios {
+  input = """
+    [controller]
+    form = series
+    Kp = 0,1 to 2 step 0,1 
+    repeats = 0,2 to 2 step 0,2 /min
+    Tv = 0 to 30 step 10 s
+    filter = ratio 8
+    [requirements]
+    peak sensitivity = 1,6
+    noise gain = 20
+    [condition Kühlwalze]
+    gain = -1,2
+    lags = 70 s, 20 s
+    dead time = 40 s
+    """
+  with_tool(() => {
+    expect_start(input, 70, ["Kp = 0,2", "repeats = 1,6 /min", "Tv = 30 s"])
+    expect run_command("tune --cautious 70 -", input: input)
+      == run_command("tune - --cautious 70", input: input)
+  })
+}
+
+test "a cautious start in the parallel form, unless Kp or Ki comes to 0" with scenarios {
+  input = """
+    [controller]
+    form = parallel
+    Kp = 0 to 0,3 step 0,01 
+    Ki = 0 to 0,5 step 0,02 /s
+    Kd = 0 to 0,06 step 0,01 s
+    filter = 0,05 s
+    [requirements]
+    peak sensitivity = 1,5
+    noise gain = 1
+    [condition PE]
+    gain = 4,5
+    lags = 0,8 s, 0,2 s
+    dead time = 0,4 s
+    [condition Alu]
+    gain = 6
+    lags = 0,6 s, 0,2 s
+    dead time = 0,4 s
+    """
+  with_tool(() => {
+    expect_start(input, 40, ["Kp = 0,05", "Ki = 0,10 /s", "Kd = 0,01 s"])
+    expect_start(input, 8, ["Kp = 0,01", "Ki = 0,02 /s", "Kd = 0,00 s"])
+    expect_start(input, 5, [])
+    expect_start(input, 1, [])
+
+    // With a finer step for one of them, only the other comes to 0.
+    expect_start(input.replace("0,3 step 0,01", "0,3 step 0,002"), 5, [])
+    expect_start(input.replace("0,5 step 0,02", "0,5 step 0,002"), 5, [])
+
+    // Rounding takes a quarter off Kd, and that alone loses a margin.
+    expect run_command("check - 0,12 0,24 0,03", input: input).exit_code == 1
+    expect_start(input, 99, [])
+  })
+}
+
+const band_machine: Str = """
+  [controller]
+  form = ideal
+  Xp = 50 to 1500 step 10 K
+  Tn = 20 to 200 step 10 s
+  [requirements]
+  gain margin = 2
+  phase margin = 45
+  peak sensitivity = 1,6
+  noise gain = 30
+  [condition Folie]
+  gain = 2,4
+  lags = 60 s, 10 s
+  dead time = 45 s
+  [condition Papier]
+  gain = 1,8
+  lags = 80 s, 10 s
+  dead time = 50 s
+  """
+
+fn with_limit(input: Str, limit: Str) -> Text {
+  input.replace(
+    "[requirements]",
+    "[disturbance]\nload step = 5\ntolerance = 0,5\n[requirements]\n{limit}",
+  )
+}
+
+test "a cautious start's band is rounded up, and has to stay in its range" with scenarios {
+  with_tool(() => {
+    expect_start(with_limit(band_machine, "swing back = 10"), 70, ["Xp = 730 K", "Tn = 50 s"])
+    expect_start(band_machine, 10, [])
+  })
+}
+
+test "a cautious start that would fail check isn't recommended" with scenarios {
+  set_time_limit(120s)
+  roller = """
+    [controller]
+    form = ideal
+    Kp = 1 to 20 step 1
+    Tn = 10 to 200 step 10 s
+    [requirements]
+    gain margin = 2
+    phase margin = 45
+    noise gain = 30
+    [condition Walze]
+    gain = 1
+    lags = 1000 s
+    dead time = 10 s
+    """
+  (input, percent, settings, reason) = each(
+    (roller, 30, "6 70", "fails on phase margin"),
+    (oven_load, 50, "25,8 285 17", "fails on peak deviation"),
+  )
+
+  with_tool(() => {
+    expect run_command("check - {settings}", input: input).stdout.contains(reason)
+    expect_start(input, percent, [])
+  })
+}
+
+test "if tune finds no settings, --cautious adds nothing" with scenarios {
+  input = each(
+    band_machine.replace("noise gain = 30", "noise gain = 0,01"),
+    with_limit(band_machine, "peak deviation = 1"),
+  )
+
+  with_tool(() => {
+    plain = run_command("tune -", input: input)
+    expect plain.exit_code == 1 and plain.stdout.starts_with("No settings were found that pass.")
+    expect run_command("tune - --cautious 50", input: input) == plain
+  })
+}
+
+test "--cautious takes one whole number from 1 to 99, and only with tune" with scenarios {
+  with_tool(() => {
+    for value in [
+      "", "0", "100", "-5", "50,5", "50.0", "50%", "5e1", "0x32", "half", "50 --cautious 30",
+    ] {
+      ran = run_command("tune oven --cautious {value}")
+      expect ran.exit_code == 2 and ran.stdout == "" and ran.stderr.contains("--cautious")
+    }
+
+    checked =
+      run_command(each("check --cautious 50 oven 40 300 20", "check oven 40 300 20 --cautious 50"))
+    expect checked.exit_code == 2 and checked.stdout == "" and checked.stderr.contains("--cautious")
+  })
+}
+
+test "the help describes --cautious" with scenarios {
+  with_tool(() => {
+    expect run_command(each("--help", "tune --help")).stdout.contains("--cautious PERCENT")
   })
 }

@@ -1,6 +1,7 @@
 // What the technician reads.
 import printf
 import unicode
+import ./cautious { Percent }
 import ./controller { Settings, Transfer }
 import ./disturbance { Figure, Load }
 import ./limits
@@ -201,6 +202,13 @@ pub fn failed(machine: Machine, settings: Settings) -> Text {
 }
 
 pub fn recommended(approved: Approved) -> Text { approval("Recommended settings:", approved) }
+
+// This follows the recommended settings' report.
+pub fn cautious_start(start: Approved?, percent: Percent) -> Text {
+  approved = start else return "\nNo cautious start is recommended at {percent} % of the gain.\n"
+  "\nRecommended for a cautious start, at {percent} % of the gain:\n"
+    + settings_lines(approved.machine, approved.settings)
+}
 
 // It shows no settings, so that none can be copied by mistake.
 pub fn nothing_found(machine: Machine) -> Text {
