@@ -1,7 +1,7 @@
 // Reads a report as a technician would, and holds it against the model. Like the sheets, it may not
 // call the program.
 import ./model { Figures, boundary, sampled_count, sampled_margins }
-import ./sheets { Pid, Product, Sheet, margin_labels, millionths, real }
+import ./sheets { Knob, Pid, Product, Sheet, margin_labels, millionths, real }
 import ./stepped { Record }
 
 // Within this share of a limit, the model can't tell whether it's kept.
@@ -194,6 +194,38 @@ fn expect_obstacle(sheet: Sheet, values: [Int], at: Size, report: Str) {
 pub fn expect_limits(sheet: Sheet, values: [Int], report: Str) {
   expect_limiting_condition(sheet, sheet.pid(values), report)
   for at in 0..values.size { expect_obstacle(sheet, values, at, report) }
+}
+
+// Turns the knob a step at a time, until it's weak enough. That may take it out of its range.
+fn turned_down(knob: Knob, full: Int, percent: Int) -> Int {
+  var value = full
+  while knob.label is "Kp" | "Ki" | "Kd" and value * 100 > full * percent { value -= knob.step }
+  while knob.label == "Xp" and value * percent < full * 100 { value += knob.step }
+  value
+}
+
+// The proportional, integral and derivative actions.
+fn Pid.actions(self) -> [F64; 3] {
+  if @form is :parallel { [@gain, @rate, @time] } else { [@gain, @gain * @rate, @gain * @time] }
+}
+
+// `added` is what --cautious adds to the report that recommends the `full` values.
+pub fn expect_cautious_start(sheet: Sheet, full: [Int], percent: Int, added: Str) {
+  values = List.filled_by(full.size, at => turned_down(sheet.knobs[at], full[at], percent))
+  if added == "\nNo cautious start is recommended at {percent} % of the gain.\n" {
+    for at, knob in sheet.knobs {
+      if not knob.allows(values[at]) { return }
+    }
+
+    return expect_verdict(sheet, values, false)
+  }
+
+  expect added.starts_with("\nRecommended for a cautious start, at {percent} % of the gain:\n")
+  expect printed_values(sheet, added) == values and added.lines().size == 2 + values.size
+  expect_verdict(sheet, values, true)
+  for at, action in sheet.pid(values).actions() {
+    expect action <= sheet.pid(full).actions()[at] * F64(percent) / 100.0 * (1.0 + 1e-12)
+  }
 }
 
 // The least and the most that the model allows for the peak deviation, the swing back and the

@@ -824,3 +824,24 @@ test "the help describes --cautious" with scenarios {
     expect run_command(each("--help", "tune --help")).stdout.contains("--cautious PERCENT")
   })
 }
+
+test "a generated file's cautious start is weak enough and safe by the model" (
+  convention: Convention,
+  seed: u64,
+) with scenarios {
+  set_time_limit(120s)
+  var rng = random.new(seed)
+  sheet = Sheet.draw(edit rng, convention)
+  percent = 1 + rng.below(99)
+  with_tool(() => {
+    plain = run_command("tune -", input: sheet.text())
+    ran = run_command("tune - --cautious {percent}", input: sheet.text())
+    added = ran.stdout.strip_prefix(plain.stdout) else panic("the report has changed")
+    expect ran.exit_code == plain.exit_code and ran.stderr == ""
+    if plain.exit_code == 0 {
+      audit.expect_cautious_start(sheet, audit.printed_values(sheet, plain.stdout), percent, added)
+    } else {
+      expect added == ""
+    }
+  })
+}
