@@ -28,13 +28,22 @@ fn weakened_value(entry: Entry, value: Number, percent: Percent) -> Number {
   }
 }
 
+pub spec fn are_shares(
+  controller: Controller,
+  full: Settings,
+  percent: Percent,
+  part: Settings,
+) -> Bool {
+  is_share(controller.proportional, full.proportional, percent, part.proportional)
+    and is_share(controller.integral, full.integral, percent, part.integral)
+    and match controller.derivative {
+      some(given) => is_share(given.entry, full.derivative, percent, part.derivative)
+      none => part.derivative == 0
+    }
+}
+
 fn weakened(controller: Controller, full: Settings, percent: Percent) -> Settings {
-  claim is_share(controller.proportional, full.proportional, percent, result.proportional)
-  claim is_share(controller.integral, full.integral, percent, result.integral)
-  claim match controller.derivative {
-    some(given) => is_share(given.entry, full.derivative, percent, result.derivative)
-    none => result.derivative == 0
-  }
+  claim are_shares(controller, full, percent, result)
 
   Settings {
     proportional: weakened_value(controller.proportional, full.proportional, percent),
@@ -53,6 +62,10 @@ pub fn start(full: Approved, percent: Percent) -> Approved? {
     result,
     verdict.approve(full.machine, weakened(full.machine.controller, full.settings, percent)),
   )
+
+  claim if result is some(part) {
+    are_shares(full.machine.controller, full.settings, percent, part.settings)
+  }
 
   verdict.approve(full.machine, weakened(full.machine.controller, full.settings, percent))
 }

@@ -35,6 +35,19 @@ pub data Controller {
   span: F64?,  // The measuring span, if the controller takes its error as a percentage of that.
 }
 
+// Ki and Kd belong to the parallel form, and Tn, repeats and Tv to the others.
+pub spec fn Controller.has_fitting_symbols(self) -> Bool {
+  @proportional.symbol is :kp | :xp
+    and (if @form is :parallel {
+      @integral.symbol is :ki
+    } else {
+      @integral.symbol is :tn | :repeats
+    })
+    and if @derivative is some(given) {
+      if @form is :parallel { given.entry.symbol is :kd } else { given.entry.symbol is :tv }
+    }
+}
+
 // The numbers that are keyed in. A derivative of 0 turns that action off, and its filter too.
 pub data Settings { proportional: Number, integral: Number, derivative: Number = 0 }
 

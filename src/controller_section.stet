@@ -131,7 +131,7 @@ pub fn read_controller(section: Section) -> Controller {
     result.proportional.dial.lowest > 0 and result.integral.dial.lowest > 0
   }
 
-  claim if succeeds { noise.is_readable(result) }
+  claim if succeeds { noise.is_readable(result) and result.has_fitting_symbols() }
 
   form_field = section.need("form")
   form = Form.from_name(form_field.value)

@@ -229,6 +229,7 @@ pub fn parse(bytes: [u8]) -> Machine {
   }
 
   claim if succeeds { noise.is_readable(result.controller) }
+  claim if succeeds { result.controller.has_fitting_symbols() }
 
   all = sections.parse(bytes)
   check_titles(all)
