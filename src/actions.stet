@@ -71,6 +71,8 @@ proof fn every_action_shrinks(
   spec weak = strength(controller.proportional, part.proportional)
   spec strong = strength(controller.proportional, full.proportional)
   factor_keeps_share(weak, percent, strong, strength(controller.integral, full.integral))
+
+  // Tv is such a factor too, just as Tn or the repeats are.
   factor_keeps_share(weak, percent, strong, Strength { over: full.derivative.units, under: 1 })
 }
 
