@@ -1,6 +1,6 @@
 #!/bin/sh
 # Tunes for 2,000 conditions, on dials with as many steps as a file can give them. Then it does so
-# again with limits on the response to a load step.
+# again with limits on the response to a load step, and a cautious start.
 set -eu
 
 cat > machine <<END
@@ -39,6 +39,7 @@ awk '$0 == "[requirements]" {
   next
 } { print }' machine > limited
 
-"$PROGRAM" tune limited > tuned
+"$PROGRAM" tune limited --cautious 50 > tuned
 [ "$(grep -c '^product [0-9]* *5 % .* [0-5] % ' tuned)" = 2000 ]
 grep -q 'more integral action, it fails on swing back' tuned
+grep -q '^Recommended for a cautious start, at 50 %' tuned
