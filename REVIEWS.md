@@ -125,3 +125,65 @@ settings come in 12 s. But one other machine took 62 s with one condition and a 
   back in, and a full or closed output.
 - About 200 limiting conditions, against integral action grown by 0.3 % at a time. The overlooked
   failure that NOTES.md allows for didn't turn up.
+
+## 2027-01-08, second review, at 2ef4fd3
+No new bug. The code hasn't changed since the first review, so its two bugs stand.
+
+### For the owner to decide
+- **Should a tie in integral action go to the settings that reject a load best?** Here Ki is at the
+  top of its range, so many values of Kp tie:
+
+      [controller]
+      form = parallel
+      Kp = 0 to 100 step 0,1
+      Ki = 0 to 1 step 0,01 /min
+      [requirements]
+      peak sensitivity = 2
+      noise gain = 30
+      [disturbance]
+      load step = 5
+      tolerance = 0,5
+      [condition A]
+      gain = 2
+      lags = 10 min, 30 s
+      dead time = 10 s
+
+  `tune` recommends Kp = 1,6, which has a phase margin of 31°, swings back by 34 % and recovers in
+  650 s. `check FILE 5 1` passes with the same Ki, and has 50°, 0 % and 282 s, at the price of more
+  noise and less gain margin. No rule is broken, but the report doesn't say that there's a choice.
+- **Should the report say how to get from a cautious start to the full settings?** In the parallel
+  form three numbers change, and the loop runs on each mixture as they're keyed in. Take
+  examples/oven.txt with `form = parallel`, `Kp = 0 to 100 step 0,1`, `Ki = 0 to 100 step 0,01 /min`,
+  `Kd = 0 to 999 step 1 s`, `filter = ratio 8` and no span. From its start at 10 %, keying in the
+  full Ki first (`check FILE 0,1 0,5 3`) leaves Karton schwer a phase margin of 5,3°. At 50 %, Kp
+  first and Ki first each lose a margin, while the order Kd, Kp, Ki keeps them all.
+- **Should a list of lags that ends in a comma be refused?** `lags = 9 min,` is read as one lag,
+  though the comma suggests that the rest was lost. With the oven's controller and requirements, and
+  one condition with `gain = 1,2` and `dead time = 40 s`, the settings recommended for it are unstable
+  with `lags = 9 min, 3 min, 45 s`. The report doesn't show the lags.
+- **Should the report warn about products between the listed ones?** Only README.md's last lines do.
+  Take an ideal PI controller, margins of 2 and 45°, and a lag of 100 s. For a gain of 10 with a dead
+  time of 2 s, and a gain of 1 with 20 s, `tune` recommends Kp = 3,02 and Tn = 65 s. The product
+  halfway between, with 5,5 and 11 s, is unstable with those.
+
+### What was tried, with no bug found
+- `check` on about 900 settings, each value up to four times off the recommended one, against an
+  independent frequency sweep and simulation. They included pure dead times with a derivative, up to
+  20 lags, and 207 unstable loops, whose counts of poles agreed.
+- About 100,000 stable loops with settings from anywhere on the dials, lags down to 1 ms and
+  tolerances down to 0,00001. None took over 3 s, and no response was inconclusive where the peak
+  sensitivity was below 10.
+- About 100 machines with limits and 2 to 40 conditions, tuned again as cooling loops in another
+  order, and on dials 100 times finer. Neither lost more than 1.5 % of the integral action. One took
+  68 s on the fine dials with a noise gain of 27, against 1 s without its limits, so bug 2 above
+  doesn't need a loose noise limit. An oven with 300 products and limits took at most 8 s.
+- About 2,000 recommendations given back to `check`, which printed the same report. None had a
+  noticeably stronger neighbor that passed, or a derivative that could just be turned off.
+- About 370 machines with unusual margins, such as a phase margin of 10 or 100° or a peak sensitivity
+  of 1,02. A tighter requirement, a shorter range or one more condition never gave noticeably
+  stronger settings.
+- 1,500 loops whose noise gain, peak deviation and tolerance were exactly at their limits. All passed.
+- examples/oven_load.txt cut short at every byte, a link, a pipe, and lone CRs. Control characters and
+  `#` in names, a commented-out title, and odd numbers in the file and after `check`.
+- The overlooked failure that NOTES.md allows for can be built, with a recovery limit 0,01 s below the
+  most that the loop reaches as Ki grows. The report then names a later failure, which did no harm.
