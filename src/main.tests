@@ -845,3 +845,11 @@ test "a generated file's cautious start is weak enough and safe by the model" (
     }
   })
 }
+
+test "a list of lags that ends in a comma is refused, also before a comment" with scenarios {
+  input = oven.replace("9 min, 45 s, 10 s", each("9 min,", "9 min, # 3 min, 45 s"))
+  with_tool(() => {
+    expect run_command("tune -", input: input)
+      == refusal("line 29: lags: ends in a comma, so the rest of the list may be missing")
+  })
+}
