@@ -195,3 +195,28 @@ test "a word processor's line break doesn't hide a condition in a comment" {
   pasted = ["# new", "[condition X]", "gain = 20", "lags = 1 min", "dead time = 1 min"]
   expect parse(oven + pasted.join("\u{2028}")).conditions.size == 4
 }
+
+test "any value that stops at a comma is refused on its line" (convention: Convention, seed: u64) {
+  var rng = random.new(seed)
+  limits = "[disturbance]\nload step = 5\ntolerance = 1\n[requirements]\n"
+    + "peak deviation = 3\nswing back = 5\nrecovery time = 15 min"
+  lines = Sheet.draw(edit rng, convention)
+    .text()
+    .replace("[requirements]", limits)
+    .lines()
+    .map(line => Text(line))
+  for at, line in lines {
+    if not line.contains("=") { continue }
+
+    // It's cut after each of its own commas, and then gets one at its end.
+    var start = ""
+    for part in line.split(',') {
+      start.add("{part},")
+      for ending in ["", " \t", "# 45 s", " # 45 s"] {
+        var damaged = copy lines
+        damaged[at] = start + ending
+        expect parse(damaged.join("\n")) fails Mistake { line: at + 1, .. }
+      }
+    }
+  }
+}
