@@ -51,8 +51,9 @@
 - Numbers have at most six decimal places, and go up to a billion. They're never rounded to fit.
 - A number such as 1.200 is refused, since it may mean 1200, and so is a file with both decimal
   commas and points. `check` accepts 1.200 only if the file has decimal points and the setting's
-  step has three decimal places.
-- Lags need commas between them. `4 min 30 s` is refused, since it may mean one lag or two.
+  step has three decimal places. `1,200` means 1,2, as in German.
+- Lags need commas between them. `4 min 30 s` is refused, since it may mean one lag or two. So is a
+  list that ends in a comma, since its rest may have been lost.
 - The report has decimal commas if the file has any.
 - Unknown or repeated keys and sections are refused. So are gains of 0 or of both signs, and a
   condition with neither a lag nor a dead time.

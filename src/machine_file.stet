@@ -99,6 +99,10 @@ fn read_lags(field: Field) -> List<F64> {
     fail field.mistake("needs a comma after `{lag}`, or else one time with one unit")
   }
 
+  if field.value.ends_with(",") {
+    fail field.mistake("ends in a comma, so the rest of the list may be missing")
+  }
+
   lags
 }
 
