@@ -39,3 +39,8 @@ expect_text err 'no such file or folder'
 
 expect_exit 0 "$PROGRAM" --help
 expect_text out usage
+
+if [ -w /dev/full ]; then
+  expect_exit 3 sh -c '"$0" --help > /dev/full' "$PROGRAM"
+  expect_text err 'output was lost'
+fi
