@@ -96,9 +96,21 @@ test "a wrong command line is refused" with scenarios {
   })
 }
 
-test "if the report is lost, the exit code doesn't say that settings pass" with scenarios {
+test "whatever output is lost, the exit code is 3" with scenarios {
+  command = each(
+    "check oven 40 300 20",
+    "check oven 8 300 20",
+    "tune tension",
+    "tune tension --cautious 50",
+    "--help",
+    "-h",
+    "help",
+    "help check",
+    "tune --help",
+  )
+
   with_tool(() => {
-    process = start_command("check oven 40 300 20")
+    process = start_command(command)
     process.close_output()
     expect process.wait_for_exit(1s) == 3
   })
