@@ -94,16 +94,33 @@ fn run(command: Command) -> Answer {
 
 fn refuse(message: Str) -> u8 { io.report(2, "looptune: {system.unquoted_line(message)}") }
 
+fn help(request: cli.Error) -> Text {
+  proved require request.reason is :help
+
+  request.help.map(line => "{line.unquoted()}\n").join("")
+}
+
+fn print(text: Str, exit_code: u8) -> u8 {
+  io.write_stdout(text) catch e { return io.report(3, "looptune: output was lost: {e}") }
+
+  exit_code
+}
+
 fn main() -> u8 {
-  // A script can rely on the exit code: 0 means that settings were approved, and printed in full.
+  // A script can rely on the exit code: 0 means that settings were approved, or the help was asked
+  // for, and that it was printed in full.
   claim if result == 0 {
-    run returned _
-      and every run returned answer { answer.has_passed and io.printed() == answer.text.bytes }
+    (run returned _ or help returned _)
+      and (every run returned answer { answer.has_passed and io.printed() == answer.text.bytes })
+      and every help returned text { io.printed() == text.bytes }
   }
 
   claim if result == 0 { run never failed }
 
-  options = cli.read<Options>("looptune", reject_repeats: true) catch e { return cli.report(e) }
+  options = cli.read<Options>("looptune", reject_repeats: true, prints_help: false) catch e {
+    return if e.reason is :help { print(help(e), 0) } else { cli.report(e) }
+  }
+
   answer = run(options.command) catch e {
     return match e {
       io.Error(reason) => io.report(2, "looptune: {reason}")
@@ -113,7 +130,5 @@ fn main() -> u8 {
     }
   }
 
-  io.write_stdout(answer.text) catch e { return io.report(3, "looptune: output was lost: {e}") }
-
-  if answer.has_passed { 0 } else { 1 }
+  print(answer.text, if answer.has_passed { 0 } else { 1 })
 }
