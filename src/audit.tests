@@ -265,3 +265,36 @@ pub fn expect_figures(
     }
   }
 }
+
+// The last three cells of a row in each table, with no spaces or units.
+fn figure_cells(report: Str, name: Str) -> List<Text> {
+  rows = report.cut_text("\n\nThe noise").0.lines().filter(line => line.starts_with("{name} "))
+  rows.flat_map(row => {
+    text = row.replace("= ", "=").replace("> ", ">").replace("°", "")
+    cells = text.words().filter(word => word is not "%" | "s").map(word => Text(word))
+    copy cells.last_items(3)
+  })
+}
+
+// The product's six figures as they're shown, if all of them are plain numbers.
+pub fn shown_figures(sheet: Sheet, product: Product, report: Str) -> List<F64>? {
+  cells = figure_cells(report, product.name)
+  if not cells.all(cell => cell[0].is_digit()) { return none }
+  cells.map(cell => sheet.read_number(cell))
+}
+
+// `report` requires all six figures, and `plain` shows how the same settings' figures are rounded.
+// A figure differs just if it passes and was rounded past what's required, and is then shown as
+// that.
+pub fn expect_no_false_alarm(sheet: Sheet, product: Product, plain: Str, report: Str) {
+  failures = report.cut_text("\n\nThe noise").1 else panic("it has no noise")
+  fault = rest_of_line(failures, "{product.name} ") else ""
+  for at, label in margin_labels + figure_labels {
+    (required, rounded) =
+      (figure_cells(report, "(required)")[at], figure_cells(plain, product.name)[at])
+    excess = sheet.read_number(rounded) - sheet.read_number(required[2..])
+    is_past = if required.starts_with(">=") { excess < 0.0 } else { excess > 0.0 }
+    expected = if is_past and not fault.contains(label) { required[2..] } else { rounded[..] }
+    expect figure_cells(report, product.name)[at] == expected
+  }
+}

@@ -940,3 +940,29 @@ test "only a figure that passes is shown as its limit" with scenarios {
       == CommandResult { exit_code: 1, stdout: expected }
   })
 }
+
+test "with requirements near a generated loop's figures, none that passes is shown beyond one" (
+  convention: Convention,
+  seed: u64,
+) with scenarios {
+  set_time_limit(120s)
+  var rng = random.new(seed)
+  var sheet = Sheet.draw(edit rng, convention)
+  sheet.products.truncate(1)
+  sheet.margins = [none, none, millionths(100.0)]
+  command = "check - {sheet.draw_values(edit rng).map(value => sheet.spell(value)).join(" ")}"
+  shares = List.filled_by(6, _ => 1.0 + (2.0 * rng.float() - 1.0).powi(3) * 0.01)
+  heading = "[disturbance]\nload step = 5\ntolerance = 1\n[requirements]\n"
+  with_tool(() => {
+    plain = run_command(command, input: sheet.text().replace("[requirements]\n", heading)).stdout
+    shown = audit.shown_figures(sheet, sheet.products[0], plain) else return
+    near = List.filled_by(6, at => max(millionths(shown[at] * shares[at]), 1))
+    fitted = Sheet { ..sheet, margins: [max(near[0], 1_000_001), near[1], max(near[2], 1_000_001)] }
+
+    limits = "peak deviation = {sheet.spell(near[3])}\n"
+      + "swing back = {sheet.spell(min(near[4], 100_000_000))}\n"
+      + "recovery time = {sheet.spell(near[5])} s\n"
+    ran = run_command(command, input: fitted.text().replace("[requirements]\n", heading + limits))
+    audit.expect_no_false_alarm(sheet, sheet.products[0], plain, ran.stdout)
+  })
+}
