@@ -19,6 +19,7 @@
    response to a load step, however late it swings back or leaves the tolerance again.
 9. No action of a cautious start is stronger than the share that I asked for.
 10. The rest of the report, and its exit code, are the same with `--cautious` as without it.
+11. A figure that passes is never shown beyond its margin or limit in a table.
 
 ## Other rules
 - The margins have no defaults, and the peak sensitivity is optional. The text is English.
@@ -38,6 +39,9 @@
   them after the margins: peak deviation, swing back, recovery time.
 - The swing back is shown rounded up to a whole percent. The peak deviation and the recovery time are
   rounded up to three significant digits, and keep their trailing zeros. Times are in seconds.
+- In both tables, and in failing reports too, a figure that passes but would be rounded past its
+  margin or limit is shown as that, with the digits of the `(required)` row. So is a gain margin that
+  keeps a required one above 100. The noise gain's line isn't a table, and is just rounded.
 - A peak deviation that's less than 0.001% above the gain times the load step is taken as just that.
 - A loop that isn't shown to be stable has `-` for those figures. A response that can't be followed
   until it has died away is `inconclusive`, and fails every stated limit.

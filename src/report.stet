@@ -37,6 +37,19 @@ fn three_digits(value: F64, mark: Mark) -> Text {
   rounded(F64.from_decimal(digits, exponent), -exponent, mark)
 }
 
+fn as_read(digits: Str, mark: Mark) -> F64 {
+  digits.replace(mark.symbol, ".").to_float() else panic("it was written from a number")
+}
+
+// A figure that passes is shown as its margin or limit, if it was rounded past that. Otherwise this
+// returns none. It compares what's printed, since 4.1 min is a hair under 246 s.
+fn stand_in(shown: Str, bound: F64, mark: Mark, is_upper: Bool) -> Text? {
+  given = as_given(bound, mark)
+  excess = as_read(shown, mark) - as_read(given, mark)
+  is_past = if is_upper { excess > 0.0 } else { excess < 0.0 }
+  if is_past { given } else { none }
+}
+
 fn name_of(condition: Condition) -> Text { printf.replace_control_chars(condition.name) }
 
 fn settings_lines(machine: Machine, settings: Settings) -> Text {
@@ -61,14 +74,22 @@ fn required_cell(machine: Machine, margin: Margin) -> Text {
   "{relation} {as_given(required.value, machine.mark)}{margin.unit}"
 }
 
-fn measured_cell(circuit: Loop, margin: Margin, mark: Mark) -> Text {
+fn measured_cell(machine: Machine, circuit: Loop, margin: Margin) -> Text {
+  mark = machine.mark
   if nyquist.stability(circuit) is not :stable { return "-" }
 
   // A stable loop keeps the worst gain and phase margins, so only a sensitivity can be worse.
   value =
     margins.measure(circuit, margin) else return "> {rounded(margin.worst, margin.places, mark)}"
+  shown = rounded(value, margin.places, mark)
+  if machine.margins.first_where(each => each.margin == margin) is some(required)
+      and stand_in(shown, required.value, mark, is_upper: margin is :sensitivity) is some(digits)
+      and margins.keeps(circuit, required) {
+    return "{digits}{margin.unit}"
+  }
+
   is_off_scale = margin is :gain and value == margin.best
-  "{if is_off_scale { "> " } else { "" }}{rounded(value, margin.places, mark)}{margin.unit}"
+  "{if is_off_scale { "> " } else { "" }}{shown}{margin.unit}"
 }
 
 fn margins_table(machine: Machine, transfer: Transfer) -> Text {
@@ -88,7 +109,7 @@ fn margins_table(machine: Machine, transfer: Transfer) -> Text {
     }
 
     var row: List<Text> = [condition.name, stability]
-    for margin in Margin.all { row.push(measured_cell(circuit, margin, machine.mark)) }
+    for margin in Margin.all { row.push(measured_cell(machine, circuit, margin)) }
 
     rows.push(row)
   }
@@ -101,7 +122,8 @@ fn allowed_cell(machine: Machine, figure: Figure) -> Text {
   "<= {as_given(allowed.value, machine.mark)}{figure.unit}"
 }
 
-fn figure_cells(circuit: Loop, load: Load, mark: Mark) -> List<Text> {
+fn figure_cells(machine: Machine, circuit: Loop, load: Load) -> List<Text> {
+  mark = machine.mark
   if nyquist.stability(circuit) is not :stable { return Figure.all.map(_ => Text("-")) }
   figures = disturbance.measure(circuit, load) else return Figure.all.map(_ => Text("inconclusive"))
   Figure.all.map(figure => {
@@ -110,6 +132,12 @@ fn figure_cells(circuit: Loop, load: Load, mark: Mark) -> List<Text> {
       rounded(value.ceil(), 0, mark)
     } else {
       three_digits(value, mark)
+    }
+
+    if machine.limits().first_where(each => each.figure == figure) is some(allowed)
+        and stand_in(shown, allowed.value, mark, is_upper: true) is some(digits)
+        and value <= allowed.value {
+      return "{digits}{figure.unit}"
     }
 
     "{shown}{figure.unit}"
@@ -127,7 +155,7 @@ fn disturbance_table(machine: Machine, given: Disturbance, transfer: Transfer) -
   for condition in machine.conditions {
     load = given.load_in(condition)
     start: List<Text> = [condition.name, "{as_given(load.step, machine.mark)} %"]
-    rows.push(start + figure_cells(condition.under(transfer), load, machine.mark))
+    rows.push(start + figure_cells(machine, condition.under(transfer), load))
   }
 
   unicode.format_table(rows, [:left, :right, :right, :right, :right])
