@@ -1,9 +1,7 @@
 # Notes
 
 ## Open questions
-- Should a cautious start be let off the limits on a load step's response? Less gain usually means a
-  higher peak and a slower recovery, so such limits often rule one out. The ticket doesn't lift
-  rule 8, so for now they count.
+None.
 
 ## Rules that must always hold
 1. Settings are recommended only if every condition that I listed is stable and meets my margins.
@@ -49,7 +47,7 @@
 - When no settings are found, the report prints none. It evaluates the strongest that keep the
   margins and the noise limit, or the controller's weakest if none do.
 - A cautious start is a recommendation, so rules 1 to 5 and 8 hold for it. If its rounded settings
-  break one, none is recommended, and the report doesn't say why.
+  break one, none is recommended, and the report says why, without showing them.
 - A cautious start's Kd may come to 0, if its range starts there.
 - `--cautious` is refused if it's given twice.
 - Numbers have at most six decimal places, and go up to a billion. They're never rounded to fit.

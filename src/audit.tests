@@ -209,15 +209,32 @@ fn Pid.actions(self) -> [F64; 3] {
   if @form is :parallel { [@gain, @rate, @time] } else { [@gain, @gain * @rate, @gain * @time] }
 }
 
+// They name the first value that's out of range, or else each product that fails, in order.
+fn expect_reasons(sheet: Sheet, values: [Int], reasons: Str) {
+  for at, knob in sheet.knobs {
+    if not knob.allows(values[at]) {
+      expect reasons == "  {knob.label} would be out of range.\n"
+      return
+    }
+  }
+
+  expect_verdict(sheet, values, false)
+  var lines = ""
+  for product in sheet.products {
+    fault = rest_of_line(reasons, "  {product.name} ")
+    expect_fault(sheet, sheet.pid(values), product, fault)
+    if fault is some(said) { lines.add("  {product.name} {said}\n") }
+  }
+
+  expect reasons == lines and reasons != ""
+}
+
 // `added` is what --cautious adds to the report that recommends the `full` values.
 pub fn expect_cautious_start(sheet: Sheet, full: [Int], percent: Int, added: Str) {
   values = List.filled_by(full.size, at => turned_down(sheet.knobs[at], full[at], percent))
-  if added == "\nNo cautious start is recommended at {percent} % of the gain.\n" {
-    for at, knob in sheet.knobs {
-      if not knob.allows(values[at]) { return }
-    }
-
-    return expect_verdict(sheet, values, false)
+  if added.strip_prefix("\nNo cautious start is recommended at {percent} % of the gain.\n")
+      is some(reasons) {
+    return expect_reasons(sheet, values, reasons)
   }
 
   expect added.starts_with("\nRecommended for a cautious start, at {percent} % of the gain:\n")

@@ -42,7 +42,7 @@ pub spec fn are_shares(
     }
 }
 
-fn weakened(controller: Controller, full: Settings, percent: Percent) -> Settings {
+pub fn weakened(controller: Controller, full: Settings, percent: Percent) -> Settings {
   claim are_shares(controller, full, percent, result)
 
   Settings {

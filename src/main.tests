@@ -666,17 +666,21 @@ test "what check says of a generated file's load step is true by the slow model"
   })
 }
 
-// The option adds just these settings to the report. If there are none, it says so.
-fn expect_start(input: Str, percent: Int, settings: [Str]) {
+// The option adds just a heading and these indented lines to the report.
+fn expect_added(input: Str, percent: Int, heading: Str, lines: [Str]) {
   plain = run_command("tune -", input: input)
-  added = if settings.is_empty() {
-    "No cautious start is recommended at {percent} % of the gain."
-  } else {
-    "Recommended for a cautious start, at {percent} % of the gain:\n  {settings.join("\n  ")}"
-  }
-
   expect run_command("tune - --cautious {percent}", input: input)
-    == CommandResult { stdout: "{plain.stdout}\n{added}\n" }
+    == CommandResult { stdout: "{plain.stdout}\n{heading}\n  {lines.join("\n  ")}\n" }
+}
+
+fn expect_start(input: Str, percent: Int, settings: [Str]) {
+  heading = "Recommended for a cautious start, at {percent} % of the gain:"
+  expect_added(input, percent, heading, settings)
+}
+
+fn expect_no_start(input: Str, percent: Int, reasons: [Str]) {
+  heading = "No cautious start is recommended at {percent} % of the gain."
+  expect_added(input, percent, heading, reasons)
 }
 
 test "a cautious start follows the report" with scenarios {
@@ -729,16 +733,18 @@ test "a cautious start in the parallel form, unless Kp or Ki comes to 0" with sc
   with_tool(() => {
     expect_start(input, 40, ["Kp = 0,05", "Ki = 0,10 /s", "Kd = 0,01 s"])
     expect_start(input, 8, ["Kp = 0,01", "Ki = 0,02 /s", "Kd = 0,00 s"])
-    expect_start(input, 5, [])
-    expect_start(input, 1, [])
+    expect_no_start(input, 5, ["Kp would be out of range."])
+    expect_no_start(input, 1, ["Kp would be out of range."])
 
     // With a finer step for one of them, only the other comes to 0.
-    expect_start(input.replace("0,3 step 0,01", "0,3 step 0,002"), 5, [])
-    expect_start(input.replace("0,5 step 0,02", "0,5 step 0,002"), 5, [])
+    fine_kp = input.replace("0,3 step 0,01", "0,3 step 0,002")
+    fine_ki = input.replace("0,5 step 0,02", "0,5 step 0,002")
+    expect_no_start(fine_kp, 5, ["Ki would be out of range."])
+    expect_no_start(fine_ki, 5, ["Kp would be out of range."])
 
     // Rounding takes a quarter off Kd, and that alone loses a margin.
     expect run_command("check - 0,12 0,24 0,03", input: input).exit_code == 1
-    expect_start(input, 99, [])
+    expect_no_start(input, 99, ["PE fails on peak sensitivity.", "Alu fails on peak sensitivity."])
   })
 }
 
@@ -772,11 +778,12 @@ fn with_limit(input: Str, limit: Str) -> Text {
 test "a cautious start's band is rounded up, and has to stay in its range" with scenarios {
   with_tool(() => {
     expect_start(with_limit(band_machine, "swing back = 10"), 70, ["Xp = 730 K", "Tn = 50 s"])
-    expect_start(band_machine, 10, [])
+    expect_no_start(band_machine, 10, ["Xp would be out of range."])
   })
 }
 
-test "a cautious start that would fail check isn't recommended" with scenarios {
+test "a cautious start that would fail check isn't recommended, for check's reasons"
+    with scenarios {
   set_time_limit(120s)
   roller = """
     [controller]
@@ -792,14 +799,20 @@ test "a cautious start that would fail check isn't recommended" with scenarios {
     lags = 1000 s
     dead time = 10 s
     """
-  (input, percent, settings, reason) = each(
-    (roller, 30, "6 70", "fails on phase margin"),
-    (oven_load, 50, "25,8 285 17", "fails on peak deviation"),
+  too_weak: Str = """
+    Folie dünn fails on peak deviation.
+    Karton schwer fails on peak deviation, swing back, recovery time.
+    """
+  coarse = oven_load.replace("999 step 1 s\nfilter", "999 step 5 s\nfilter")
+  (input, percent, settings, reasons) = each(
+    (roller, 30, "6 70", "Walze fails on phase margin."),
+    (oven_load, 50, "25,8 285 17", too_weak),
+    (coarse[..], 50, "26 285 15", too_weak),
   )
 
   with_tool(() => {
-    expect run_command("check - {settings}", input: input).stdout.contains(reason)
-    expect_start(input, percent, [])
+    expect run_command("check - {settings}", input: input).stdout.ends_with("{reasons}\n")
+    expect_no_start(input, percent, reasons.lines())
   })
 }
 

@@ -179,6 +179,14 @@ fn describe(fault: Fault) -> Text {
   }
 }
 
+// A line for each condition that fails, in the file's order.
+fn failure_lines(machine: Machine, transfer: Transfer) -> List<Text> {
+  machine.conditions.filter_map(condition => {
+    fault = try verdict.fault(machine, condition, transfer)
+    "{name_of(condition)} {describe(fault)}.\n"
+  })
+}
+
 fn evaluation(machine: Machine, settings: Settings) -> Text {
   transfer = machine.controller.transfer(settings)
   var text = "{margins_table(machine, transfer)}\n"
@@ -186,14 +194,7 @@ fn evaluation(machine: Machine, settings: Settings) -> Text {
     text.add("{disturbance_table(machine, given, transfer)}\n")
   }
 
-  text.add(noise_line(machine, transfer))
-  for condition in machine.conditions {
-    if verdict.fault(machine, condition, transfer) is some(fault) {
-      text.add("{name_of(condition)} {describe(fault)}.\n")
-    }
-  }
-
-  text
+  text + noise_line(machine, transfer) + failure_lines(machine, transfer).join("")
 }
 
 fn limit_lines(approved: Approved) -> Text {
@@ -231,9 +232,26 @@ pub fn failed(machine: Machine, settings: Settings) -> Text {
 
 pub fn recommended(approved: Approved) -> Text { approval("Recommended settings:", approved) }
 
+// Why the final check refused a cautious start. It shows no values, so that none can be copied.
+fn refusal_lines(machine: Machine, settings: Settings) -> List<Text> {
+  for at, entry in machine.controller.entries() {
+    if not entry.dial.allows(settings.values()[at]) {
+      return ["{entry.symbol.label} would be out of range.\n"]
+    }
+  }
+
+  // Less gain never means more noise, so that can't be the reason.
+  failure_lines(machine, machine.controller.transfer(settings))
+}
+
 // This follows the recommended settings' report.
-pub fn cautious_start(start: Approved?, percent: Percent) -> Text {
-  approved = start else return "\nNo cautious start is recommended at {percent} % of the gain.\n"
+pub fn cautious_start(full: Approved, start: Approved?, percent: Percent) -> Text {
+  approved = start else {
+    refused = cautious.weakened(full.machine.controller, full.settings, percent)
+    return "\nNo cautious start is recommended at {percent} % of the gain.\n"
+      + refusal_lines(full.machine, refused).map(line => "  {line}").join("")
+  }
+
   "\nRecommended for a cautious start, at {percent} % of the gain:\n"
     + settings_lines(approved.machine, approved.settings)
 }
