@@ -512,3 +512,54 @@ test "settings that recover in time only between too slow and swinging out are f
   expect verdict.approve(machine, known) is not none
   expect strength_found(machine) >= machine.controller.transfer(known).i
 }
+
+test "settings are found with a recovery time that's near the best" {
+  machine = machine_of(
+    "form = series; Xp = 0 to 9999 step 1 %; Tn = 0 to 9999 step 1 s; span = 100",
+    "peak sensitivity = 2; noise gain = 0,5; recovery time = {each(127, 128, 129, 130, 132, 135)} s;"
+      + "[disturbance]; load step = 5; tolerance = 0,23",
+    ["gain = 12; lags = 30 s, 0,84 s; dead time = 16 s"],
+  )
+
+  expect strongest(machine)?.settings == Settings { proportional: 1218, integral: 28 }
+}
+
+test "settings are found for a pure dead time that mustn't swing back" {
+  machine = machine_of(
+    "form = series; Kp = 0 to 100 step 0,001; repeats = 0 to 300 step 1 /min",
+    "gain margin = 3; phase margin = 60; noise gain = 200; swing back = 0; recovery time = 3,7 s;"
+      + "[disturbance]; load step = 5; tolerance = 0,56",
+    ["gain = 14; lags = none; dead time = 0,65 s"],
+  )
+
+  expect strongest(machine)?.settings == Settings { proportional: 0.013, integral: 300 }
+}
+
+test "settings that are less than 1% stronger than the rungs' are found" {
+  machine = machine_of(
+    "form = ideal; Kp = 0,01 to 100 step 0,01; Tn = 0 to 9999 step 1 s; Tv = 0 to 999 step 1 s;"
+      + "filter = ratio 8",
+    "gain margin = 2,5; phase margin = 45; peak sensitivity = 1,3; noise gain = 75,1",
+    [
+      "gain = 1,6; lags = 713 s; dead time = 30,6 s",
+      "gain = 0,84; lags = 736 s; dead time = 29,2 s",
+      "gain = 1,62; lags = 483 s; dead time = 63,4 s",
+    ],
+  )
+
+  expect strongest(machine)?.settings
+    == Settings { proportional: 1.7, integral: 178, derivative: 29 }
+}
+
+test "the few derivatives between a margin and a limit are found" {
+  machine = machine_of(
+    "form = parallel; Kp = 0 to 100 step 0,1; Ki = 0 to 1000 step 0,01 /min;"
+      + "Kd = 0 to 9999 step 1 s; filter = ratio 8",
+    "peak sensitivity = 1,6; noise gain = 70; swing back = 2;"
+      + "[disturbance]; load step = 5; tolerance = 0,61",
+    ["gain = 11; lags = 900 s, 1400 s, 43 s, 520 s; dead time = 0 s"],
+  )
+
+  found = strongest(machine)?.settings else panic("none were found")
+  expect found.proportional == 0.3 and found.integral == 0.01 and 166 <= found.derivative <= 172
+}
