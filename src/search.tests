@@ -80,6 +80,9 @@ fn derivative_dial(machine: Machine) -> Dial {
   }
 }
 
+// NOTES.md lets the search ignore an improvement of 0.01%, and a derivative has to add as much.
+const unnoticed = 1.0002
+
 fn strength_found(machine: Machine) -> F64 {
   approved = strongest(machine) else return 0.0
   machine.controller.transfer(approved.settings).i
@@ -96,7 +99,7 @@ test "on short dials, trying every setting finds nothing stronger" (drawn: Drawn
 }
 
 fn expect_none_stronger(machine: Machine) {
-  bar = strength_found(machine) * 1.0002
+  bar = strength_found(machine) * unnoticed
   for proportional in values_of(machine.controller.proportional.dial) {
     for integral in values_of(machine.controller.integral.dial) {
       for derivative in values_of(derivative_dial(machine)) {
@@ -113,31 +116,27 @@ fn jiggled(dial: Dial, value: Number, width: F64, edit rng: random.Rng) -> Value
   )
 }
 
+fn jumped(machine: Machine, from: Settings, edit rng: random.Rng) -> Settings {
+  width = 4.0 * 0.001.pow(rng.float())
+  Settings {
+    proportional: jiggled(machine.controller.proportional.dial, from.proportional, width, edit rng),
+    integral: jiggled(machine.controller.integral.dial, from.integral, width, edit rng),
+    derivative: jiggled(derivative_dial(machine), from.derivative, width, edit rng),
+  }
+}
+
 // A second search of another kind, which goes on from the answer by random jumps of all sizes.
 fn strength_by_chance(machine: Machine, start: Settings, tries: Size) -> F64 {
   var best = start, rng = random.new(1)
   for _ in 0..tries {
-    width = 4.0 * 0.001.pow(rng.float())
-    settings = Settings {
-      proportional: jiggled(
-        machine.controller.proportional.dial,
-        best.proportional,
-        width,
-        edit rng,
-      ),
-      integral: jiggled(machine.controller.integral.dial, best.integral, width, edit rng),
-      derivative: jiggled(derivative_dial(machine), best.derivative, width, edit rng),
-    }
-
+    settings = jumped(machine, best, edit rng)
     if passes_above(machine, settings, machine.controller.transfer(best).i) { best = settings }
   }
 
   machine.controller.transfer(best).i
 }
 
-test "on long dials, the answer is safe by the model and can't be beaten by 1%" (
-  drawn: DrawnMachine,
-) {
+test "on long dials, the answer is safe by the model and can't be beaten" (drawn: DrawnMachine) {
   set_time_limit(120s)
   machine = drawn.with_steps(3000)
   approved = strongest(machine) else {
@@ -146,7 +145,7 @@ test "on long dials, the answer is safe by the model and can't be beaten by 1%" 
   }
 
   transfer = machine.controller.transfer(approved.settings)
-  expect strength_by_chance(machine, approved.settings, 3000) < transfer.i * 1.01
+  expect strength_by_chance(machine, approved.settings, 3000) < transfer.i * unnoticed
 
   for each in machine.conditions {
     expect sampled_count(transfer, each.process) == 0
@@ -193,7 +192,7 @@ fn best_of_scattered(machine: Machine, edit rng: random.Rng) -> Settings? {
   best
 }
 
-test "in any convention, a search from elsewhere doesn't beat the answer by 1%" (
+test "in any convention, a search from elsewhere doesn't beat the answer" (
   convention: Convention,
   seed: u64,
 ) {
@@ -201,7 +200,7 @@ test "in any convention, a search from elsewhere doesn't beat the answer by 1%" 
   var rng = random.new(seed)
   machine = machine_file.parse(Sheet.draw(edit rng, convention).text())
   start = best_of_scattered(machine, edit rng) else return
-  expect strength_by_chance(machine, start, 3000) < strength_found(machine) * 1.01
+  expect strength_by_chance(machine, start, 3000) < strength_found(machine) * unnoticed
 }
 
 test "the published optimum for three equal lags" {
@@ -376,7 +375,7 @@ fn fitted_to(take machine: Machine, settings: Settings) -> Machine? {
   machine
 }
 
-test "settings that are known to pass don't beat the answer by 1%, however few others do" (
+test "settings that are known to pass don't beat the answer, however few others do" (
   convention: Convention,
   seed: u64,
   is_weakest_integral: Bool,
@@ -395,7 +394,7 @@ test "settings that are known to pass don't beat the answer by 1%, however few o
   known = typed_settings.parse(written, values.map(value => sheet.spell(value)))
   machine = fitted_to(written, known) else return
   expect verdict.approve(machine, known) is not none
-  expect machine.controller.transfer(known).i < strength_found(machine) * 1.01
+  expect machine.controller.transfer(known).i < strength_found(machine) * unnoticed
 }
 
 test "the derivative stays off if the top of Ki's range passes without it" {
@@ -483,7 +482,7 @@ test "with limits on short dials, trying every setting finds nothing stronger" (
   expect_none_stronger(limited_to(free, known, limits) else panic("the response dies away"))
 }
 
-test "with limits on long dials, known settings and a search from them don't win by 1%" (
+test "with limits on long dials, known settings and a search from them don't win" (
   convention: Convention,
   limits: DrawnLimits,
   seed: u64,
@@ -496,7 +495,7 @@ test "with limits on long dials, known settings and a search from them don't win
   known = passing_settings(free, edit rng) else return
   machine = limited_to(free, known, limits) else panic("the response dies away")
   expect verdict.approve(machine, known) is not none
-  expect strength_by_chance(machine, known, 1000) < strength_found(machine) * 1.01
+  expect strength_by_chance(machine, known, 1000) < strength_found(machine) * unnoticed
 }
 
 test "settings that recover in time only between too slow and swinging out are found" {
@@ -562,4 +561,44 @@ test "the few derivatives between a margin and a limit are found" {
 
   found = strongest(machine)?.settings else panic("none were found")
   expect found.proportional == 0.3 and found.integral == 0.01 and 166 <= found.derivative <= 172
+}
+
+// Goes by random jumps to settings that keep the margins with the least of this figure.
+fn calmest(machine: Machine, start: Settings, load: Load, figure: Figure) -> (Settings, F64) {
+  var best = start, least = F64.infinity(), tried = start, rng = random.new(1)
+  for _ in 0..500 {
+    if verdict.approve(machine, tried) is not none {
+      transfer = machine.controller.transfer(tried)
+      values = machine.conditions.map(each => {
+        disturbance.measure(each.under(transfer), load)?.of(figure) else F64.infinity()
+      })
+
+      if values.max() is some(worst) and worst < least { (best, least) = (tried, worst) }
+    }
+
+    tried = jumped(machine, best, edit rng)
+  }
+
+  (best, least)
+}
+
+test "with a limit near the best that the loop can do, nothing that passes beats the answer" (
+  convention: Convention,
+  figure: Figure,
+  seed: u64,
+) {
+  set_time_limit(300s)
+  var rng = random.new(seed)
+  var sheet = Sheet.draw(edit rng, convention)
+  sheet.products.truncate(2)
+  for edit knob in sheet.knobs { knob.step = max(knob.step / 10.pow(rng.below(3)), 1) }
+  var machine = machine_file.parse(sheet.text())
+  start = passing_settings(machine, edit rng) else return
+  tolerance = machine.conditions[0].process.gain.abs() * 0.3 * 0.003.pow(rng.float())
+  load = Load { step: 1.0, tolerance }
+  (known, least) = calmest(machine, start, load, figure)
+  limit = Allowed { figure, value: least * (1.0 + 0.1 * 0.001.pow(rng.float())) }
+  machine.disturbance = Disturbance { load, limits: [limit] }
+  expect verdict.approve(machine, known) is not none
+  expect strength_by_chance(machine, known, 1000) < strength_found(machine) * unnoticed
 }
