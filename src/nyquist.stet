@@ -19,14 +19,14 @@ const max_bands = 50_000
 const max_omega = 1e40
 
 // The angle between the negative real axis and the nearest of these phases.
-fn gap(min_phase: F64, max_phase: F64) -> F64 {
+pub fn gap(min_phase: F64, max_phase: F64) -> F64 {
   axis_below = ((max_phase + pi) / tau).floor() * tau - pi
   if min_phase <= axis_below { return 0.0 }
   min(min_phase - axis_below, axis_below + tau - max_phase)
 }
 
 // The distance from -1 to the nearest point that's `angle` away from the negative real axis.
-fn distance(min_gain: F64, max_gain: F64, angle: F64) -> F64 {
+pub fn distance(min_gain: F64, max_gain: F64, angle: F64) -> F64 {
   (cos, sin) = (angle.cos(), angle.sin())
   along = min(max(cos, min_gain), max_gain) - cos
   (along * along + sin * sin).sqrt()
@@ -70,7 +70,7 @@ fn Zone.is_hit_by(self, band: Bounds, low: Sample, high: Sample) -> Bool {
 }
 
 // A sample below which the integral action keeps the curve beyond the zone.
-fn first_sample(circuit: Loop, zone: Zone) -> Sample? {
+pub fn first_sample(circuit: Loop, zone: Zone) -> Sample? {
   var omega = circuit.controller.i * circuit.process.gain.abs() / zone.max_gain()
   while 0.0 < omega < F64.infinity() {
     omega /= 2.0

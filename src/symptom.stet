@@ -1,0 +1,67 @@
+// The ways in which settings fail, or come near to failing. They only guide the search.
+//
+// A margin or a figure is the worst of several crests or crossings. So it has kinks and jumps as
+// the settings change, and a few that pass can hide in one. Each symptom by itself changes
+// smoothly.
+
+pub type Kind =
+  | noise
+  | approach         // The Nyquist curve comes nearest to -1.
+  | axis_crossing    // It crosses the negative real axis.
+  | axis_graze       // It turns back at about that axis.
+  | circle_crossing  // It crosses the unit circle.
+  | circle_graze     // It turns back at about that circle.
+  | last_circle      // With no lag, it ends by going around and around.
+  | peak             // The response to a load step has a crest.
+  | swing_back       // It has a trough.
+  | late_high        // It's on the load's side, at or after the recovery time.
+  | late_low         // It's on the other side then.
+  | other
+
+// Settings fail if the excess is above 0. The place is a time, or the logarithm of a frequency.
+pub data Symptom { kind: Kind, place: F64 = 0.0, excess: F64 }
+
+// A failure that has no measure, such as being unstable.
+pub const failure = Symptom { kind: :other, excess: 1.0 }
+
+// The excess of a symptom that isn't there at all.
+const absent = -1.0
+
+pub fn worst_excess(symptoms: [Symptom]) -> F64 {
+  symptoms.max_by(each => each.excess)?.excess else absent
+}
+
+// The excess that the same symptom has with other settings, where it's the nearest of its kind.
+fn Symptom.among(self, others: [Symptom]) -> F64 {
+  var nearest = F64.infinity(), excess = absent
+  for other in others {
+    distance = (other.place - @place).abs()
+    if other.kind == @kind and distance < nearest { (nearest, excess) = (distance, other.excess) }
+  }
+
+  excess
+}
+
+// Takes the symptoms of several samples of similar settings. Each that fails, and is the worst of
+// its kind in its sample, has a course: its excess in every sample.
+pub fn courses(samples: [List<Symptom>]) -> List<List<F64>> {
+  var found = List<List<F64>>()
+  for at, symptoms in samples {
+    for each in symptoms {
+      if each.excess > 0.0
+          and not found.any(course => course[at] == each.excess)
+          and not symptoms.any(other => other.kind == each.kind and other.excess > each.excess) {
+        found.push(samples.map(others => each.among(others)))
+      }
+    }
+  }
+
+  found
+}
+
+// Whether one kind of symptom is above the bar in every sample that has a measure.
+pub fn all_exceed(samples: [List<Symptom>], bar: F64) -> Bool {
+  Kind.all.any(kind => samples.all(symptoms => {
+    symptoms.any(each => each.excess > bar and (each.kind == kind or each == failure))
+  }))
+}
