@@ -194,6 +194,16 @@ fn least_peak(circuit: Loop) -> F64 {
 // Follows the response until it stays far below both the tolerance and `peak_share` of its peak.
 // Returns none if it can't be followed that far.
 pub fn follow(circuit: Loop, tolerance: F64, peak_share: F64) -> Trace? {
+  follow_until(circuit, tolerance, peak_share, _ => false)
+}
+
+// This also stops as soon as what it has is enough.
+pub fn follow_until(
+  circuit: Loop,
+  tolerance: F64,
+  peak_share: F64,
+  is_enough: fn(Trace) -> Bool,
+) -> Trace? {
   (chain, dead_time) = (Chain(circuit), circuit.process.dead_time)
   slowest = max(chain.lags.max() else 0.0, chain.filter)
   trace = if dead_time > 0.0 {
@@ -221,7 +231,8 @@ pub fn follow(circuit: Loop, tolerance: F64, peak_share: F64) -> Trace? {
 
     follower.accept(piece, state)
     peak = max(peak, piece.curve.mean().abs())
-    if follower.is_below(remnant * min(tolerance, peak_share * peak), peak) {
+    if follower.is_below(remnant * min(tolerance, peak_share * peak), peak)
+        or is_enough(follower.trace) {
       return follower.trace
     }
 
