@@ -1,4 +1,5 @@
 // Blocks of settings, for a search that rules out many at a time and halves the rest.
+import arrays
 import ./controller { Controller, Settings, Terms, Transfer }
 import ./dial { Dial, Value }
 import ./response { Loop, Process }
@@ -18,10 +19,11 @@ fn reach_of(part: Dial) -> F64 {
   if part.lowest == part.highest { 0.0 } else { (F64(part.highest) / F64(part.lowest)).ln() / 2.0 }
 }
 
-// The last value of a part's lower half, by ratio.
+// The value in a part's middle, by ratio. It's never an end, unless there's nothing between them.
 fn middle_of(part: Dial) -> Value {
+  if part.last_position() < 2 { return part.lowest }
   position = ((F64(part.lowest) * F64(part.highest)).sqrt() - F64(part.lowest)) / F64(part.step)
-  part.value_at(position.floor().to_int_clamped(0, max(part.last_position() - 1, 0)))
+  part.value_at(position.round().to_int_clamped(1, part.last_position() - 1))
 }
 
 // About how far the response with any of its settings is from the center's, as a share of the gain
@@ -82,22 +84,72 @@ pub fn Block.center(self, controller: Controller) -> Transfer {
   })
 }
 
+// A part's ends and its middle, or all of its values if it has no more than three.
+fn samples_of(part: Dial) -> List<Value> {
+  if part.last_position() < 2 {
+    ends_of(part)
+  } else {
+    [part.lowest, middle_of(part), part.highest]
+  }
+}
+
+fn has_gaps(part: Dial) -> Bool { part.last_position() > 2 }
+
+fn Block.combinations(self, values_of: fn(Dial) -> List<Value>) -> List<Settings> {
+  var all = List<Settings>()
+  (integrals, derivatives) = (values_of(@parts[1]), values_of(@parts[2]))
+  for proportional in values_of(@parts[0]) {
+    for integral in integrals {
+      for derivative in derivatives { all.push(Settings { proportional, integral, derivative }) }
+    }
+  }
+
+  all
+}
+
+pub fn Block.samples(self) -> List<Settings> { @combinations(samples_of) }
+
+// The settings that are nearest to the samples' mean by ratio, with weights that add up to 1.
+pub fn Block.mixed(self, weights: [F64]) -> Settings {
+  samples = @samples()
+  [proportional, integral, derivative] = arrays.map([0, 1, 2], k => {
+    part = @parts[k]
+    var mean = 1.0
+    for at, weight in weights { mean *= F64(samples[at].values()[k]).pow(weight) }
+    position = (mean - F64(part.lowest)) / F64(part.step)
+    part.value_at(position.round().to_int_clamped(0, part.last_position()))
+  })
+
+  Settings { proportional, integral, derivative }
+}
+
+// Takes a smooth quantity's value at each sample, and lowers it by several times as much as the
+// quantity bends there. Then straight lines between the samples stay below it all over the block.
+pub fn Block.lowered(self, values: [F64]) -> List<F64> {
+  var lowered = copy values, stride = 1
+  for part in reverse @parts {
+    if has_gaps(part) {
+      share = (F64(middle_of(part)) / F64(part.lowest)).ln() / (2.0 * reach_of(part))
+      for at in 0..values.size {
+        first = at - at / stride % 3 * stride
+        straight = values[first] + share * (values[first + 2 * stride] - values[first])
+        lowered[at] -= (values[first + stride] - straight).abs()
+      }
+    }
+
+    stride *= min(part.last_position() + 1, 3)
+  }
+
+  lowered
+}
+
 fn ends_of(part: Dial) -> List<Value> {
   if part.lowest == part.highest { [part.lowest] } else { [part.lowest, part.highest] }
 }
 
 // They include the block's strongest and its quietest settings.
 pub fn Block.corners(self, controller: Controller) -> List<Transfer> {
-  var corners = List<Transfer>()
-  for proportional in ends_of(@parts[0]) {
-    for integral in ends_of(@parts[1]) {
-      for derivative in ends_of(@parts[2]) {
-        corners.push(controller.transfer(Settings { proportional, integral, derivative }))
-      }
-    }
-  }
-
-  corners
+  @combinations(ends_of).map(settings => controller.transfer(settings))
 }
 
 // Cuts the part with the longest reach. A block of just one combination has no halves.

@@ -38,3 +38,25 @@ test "a derivative that's far too short or too long to matter isn't halved" {
   block.derivative_effect = block.effect_on(machine.controller, machine.conditions[0].process, 0.5)
   expect block.halves()[0].parts[cut] != block.parts[cut]
 }
+
+const uneven = Block {
+  parts: [entry(:kp, 1, 2, 1).dial, entry(:tn, 100, 400, 1).dial, entry(:tv, 0, 0, 1).dial],
+}
+
+test "a block's samples are its ends and middles, and are mixed by ratio" {
+  expect uneven.samples().map(each => (each.proportional, each.integral))
+    == [(1, 100), (1, 200), (1, 400), (2, 100), (2, 200), (2, 400)]
+  expect uneven.mixed([0.25, 0.0, 0.0, 0.25, 0.5, 0.0])
+    == Settings { proportional: 2, integral: 141 }
+}
+
+test "a dip between samples is no deeper than their lowered values" (lowest_at: i8, kp_effect: i8) {
+  values = uneven.samples().map(each => {
+    ((F64(each.integral) / 200.0).log2() - F64(lowest_at) / 128.0).powi(2)
+      + F64(each.proportional) * F64(kp_effect)
+  })
+
+  // Each Kp is a sample, so what that adds needs no lowering.
+  for at, floor in uneven.lowered(values) { expect floor.is_near(values[at] - 1.0, 1e-9) }
+  expect uneven.lowered(values)[..3].any(floor => floor <= F64(kp_effect))
+}
