@@ -46,6 +46,11 @@ pub fn Zone.shrunk(self, amount: F64) -> Zone {
   }
 }
 
+// The zone with this share of each of its margins.
+pub fn Zone.scaled(self, share: F64) -> Zone {
+  Zone { gain_factor: @gain_factor.pow(share), angle: @angle * share, radius: @radius * share }
+}
+
 fn Zone.is_missed_by(self, band: Bounds) -> Bool {
   if band.max_gain < @min_gain() or band.min_gain > @max_gain() { return true }
 

@@ -1,0 +1,154 @@
+// Tries settings on a machine for the search, and remembers their symptoms.
+import ./blocks { Block }
+import ./controller { Settings }
+import ./disturbance
+import ./machine { Machine }
+import ./margins
+import ./nyquist { Zone }
+import ./scan
+import ./symptom { Symptom }
+import ./verdict { Fault }
+
+// Only this many conditions are asked for their symptoms, so that thousands take little longer.
+const prime_suspect_count = 8
+
+// A loop that doesn't keep this share of each margin may ring for ages, so it isn't followed.
+const least_margin_share = 0.25
+
+// A sweep gives up on a curve that runs along the zone's disk, even about this far outside it.
+const max_sweep_error = 1e-4
+
+// The excess of a margin changes by far less than this many times a block's reach.
+const max_slope = 8.0
+
+// The noise limit, or the margins or the limits on the response in the condition at this position.
+pub type Trial = noise | margins(Size) | limits(Size)
+
+pub type Trials {
+  machine: read Machine,
+  zone: Zone,
+  clearance: F64 = 0.0,  // How far outside the disk sweeps have turned out to need the curve.
+  // The conditions. Those that failed last are first, as likeliest to fail next.
+  suspects: List<Size>,
+  seen: Map<(Trial, Settings), List<Symptom>> = Map(),
+}
+
+pub fn Trials.new(machine: Machine) -> Trials {
+  suspects: List<Size> = List.filled_by(machine.conditions.size, at => at)
+  Trials { machine, zone: margins.zone_of(machine.margins), suspects }
+}
+
+fn Trials.prime_suspects(self) -> [Size] { @suspects.first_items(prime_suspect_count) }
+
+fn Trials.accuse(edit self, condition: Size) {
+  rank = @suspects.find(condition) else panic("every condition is a suspect")
+  @suspects[..rank + 1].rotate_right(1)
+}
+
+pub fn Trials.derivative_effect(self, block: Block) -> F64 {
+  effects = @prime_suspects().map(at => {
+    block.effect_on(@machine.controller, @machine.conditions[at].process, @zone.min_gain())
+  })
+
+  effects.max() else panic("a machine has a condition")
+}
+
+fn Trials.examine(self, trial: Trial, settings: Settings) -> List<Symptom> {
+  transfer = @machine.controller.transfer(settings)
+  match trial {
+    :noise => {
+      var excess = (transfer.noise_gain() / @machine.max_noise_gain).ln()
+      if @machine.allows_noise_of(transfer) { excess = min(excess, 0.0) }
+      [Symptom { kind: :noise, excess }]
+    }
+    :margins(at) => {
+      zone = Zone { ..@zone, radius: @zone.radius + @clearance }
+      scan.symptoms(@machine.conditions[at].under(transfer), zone)
+    }
+    :limits(at) => {
+      given = @machine.disturbance else panic("limits are only tried if there are some")
+      circuit = @machine.conditions[at].under(transfer)
+      if nyquist.sweep(circuit, @zone.scaled(least_margin_share)) != 0 { return [symptom.failure] }
+      disturbance.symptoms(circuit, given.load_in(@machine.conditions[at]), given.limits)
+    }
+  }
+}
+
+fn Trials.symptoms(edit self, trial: Trial, settings: Settings) -> List<Symptom> {
+  if @seen.get((trial, settings)) is some(known) { return known }
+  symptoms = @examine(trial, settings)
+  @seen[(trial, settings)] = symptoms
+  symptoms
+}
+
+// For each symptom by which some of a block's samples fail the trial, its excess in all of them.
+// Returns none if they all fail by so much that the rest of the block has to.
+pub fn Trials.courses(edit self, trial: Trial, block: Block) -> List<List<F64>>? {
+  samples = block.samples().map(sample => @symptoms(trial, sample))
+
+  // Against a tight tolerance, a response's excess can be far steeper than a margin's. So its size
+  // only counts next to a loop that's barely stable, where every response rings.
+  can_tell = trial is :margins(_) or samples.any(each => each.has(symptom.failure))
+  if can_tell and symptom.all_exceed(samples, max_slope * block.reach()) { return none }
+  symptom.courses(samples)
+}
+
+// The quicker ones come first.
+fn Trials.all(self) -> List<Trial> {
+  var all = [Trial.noise] + @prime_suspects().map(at => Trial.margins(at))
+  if not @machine.limits().is_empty() { all += @prime_suspects().map(at => Trial.limits(at)) }
+  all
+}
+
+// A trial that these settings fail by their symptoms.
+pub fn Trials.any_failed(edit self, settings: Settings) -> Trial? {
+  for trial in @all() {
+    if symptom.worst_excess(@symptoms(trial, settings)) > 0.0 {
+      if trial is :margins(at) | :limits(at) { @accuse(at) }
+      return trial
+    }
+  }
+
+  none
+}
+
+// The one that they fail by most, which takes longer to find.
+pub fn Trials.worst_failed(edit self, settings: Settings) -> Trial? {
+  var worst: Trial? = none, most = 0.0
+  for trial in @all() {
+    excess = symptom.worst_excess(@symptoms(trial, settings))
+    if excess > most { (worst, most) = (trial, excess) }
+  }
+
+  worst
+}
+
+// Whether these settings fail no trial, and no condition in the final check. If only that finds a
+// fault, they fail a trial from then on.
+pub fn Trials.passes(edit self, settings: Settings) -> Bool {
+  if @any_failed(settings) is not none { return false }
+  (machine, transfer) = (@machine, @machine.controller.transfer(settings))
+  for at in copy @suspects {
+    fault = verdict.fault(machine, machine.conditions[at], transfer) else continue
+    @accuse(at)
+    if @any_failed(settings) is none { @learn(at, settings, fault) }
+    return false
+  }
+
+  true
+}
+
+// Takes note of a fault that no symptom showed.
+fn Trials.learn(edit self, condition: Size, settings: Settings, fault: Fault) {
+  symptoms = @symptoms(:margins(condition), settings)
+  spare = -symptom.worst_excess(symptoms.filter(each => each.kind is :approach))
+  if fault is :short_of(missed, _)
+      and missed.any(required => required.margin is :sensitivity)
+      and spare < max_sweep_error {
+    // It's a little more than these settings need, and keeps the disk clear of the origin.
+    @clearance = min(1.1 * (@clearance + spare), (1.0 - @zone.radius) / 2.0)
+    @seen.retain((key, _) => key.0 is not :margins(_))
+  }
+
+  @seen[(Trial.margins(condition), settings)] = symptoms + [symptom.failure]
+}
