@@ -1,6 +1,6 @@
 // Blocks of settings, for a search that rules out many at a time and halves the rest.
 import arrays
-import ./controller { Controller, Settings, Terms, Transfer }
+import ./controller { Controller, Settings, Transfer }
 import ./dial { Dial, Value }
 import ./response { Loop, Process }
 
@@ -26,15 +26,15 @@ fn middle_of(part: Dial) -> Value {
   part.value_at(position.round().to_int_clamped(1, part.last_position() - 1))
 }
 
-// About how far the response with any of its settings is from the center's, as a share of the gain
-// or in radians of phase.
-pub fn Block.reach(self) -> F64 { @reaches().sum() }
+// About how far any one setting moves the response from the center's, as a share of the gain or in
+// radians of phase.
+pub fn Block.reach(self) -> F64 { @reaches().max() else panic("there are three parts") }
 
 fn Block.reaches(self) -> [F64; 3] {
   [reach_of(@parts[0]), reach_of(@parts[1]), min(reach_of(@parts[2]), @derivative_effect)]
 }
 
-pub fn Block.middle(self) -> [Value; 3] {
+fn Block.middle(self) -> [Value; 3] {
   [middle_of(@parts[0]), middle_of(@parts[1]), middle_of(@parts[2])]
 }
 
@@ -52,7 +52,11 @@ pub fn Block.effect_on(self, controller: Controller, process: Process, least_gai
   var effect = 0.0
   for _ in 0..max_frequencies {
     (a, b) = (low.sample(omega), high.sample(omega))
-    change = (a.gain() / b.gain()).ln().hypot(a.phase() - b.phase()) / 2.0
+
+    // It's taken as four times as far as from the center to an end, and a filter's move counts in
+    // full. A part that's left whole gets only three samples, so it mustn't hide a rise and fall.
+    shift = (omega * most.filter).atan() - (omega * least.filter).atan()
+    change = 2.0 * max((a.gain() / b.gain()).ln().hypot(a.phase() - b.phase()), shift)
     effect = max(effect, change * min(max(a.gain(), b.gain()) / least_gain, 1.0))
     gain_left = max(low.max_gain_above(omega), high.max_gain_above(omega))
     if effect > reach_of(part) or gain_left < 0.01 * least_gain { break }
@@ -60,28 +64,6 @@ pub fn Block.effect_on(self, controller: Controller, process: Process, least_gai
   }
 
   effect
-}
-
-// It needn't be on the dials' steps.
-pub fn Block.center(self, controller: Controller) -> Transfer {
-  [p, i, d] = @parts
-  low = controller.terms(Settings {
-    proportional: p.lowest,
-    integral: i.lowest,
-    derivative: d.lowest,
-  })
-
-  high = controller.terms(Settings {
-    proportional: p.highest,
-    integral: i.highest,
-    derivative: d.highest,
-  })
-
-  controller.transfer_of(Terms {
-    gain: (low.gain * high.gain).sqrt(),
-    rate: (low.rate * high.rate).sqrt(),
-    time: (low.time * high.time).sqrt(),
-  })
 }
 
 // A part's ends and its middle, or all of its values if it has no more than three.
@@ -152,13 +134,17 @@ pub fn Block.corners(self, controller: Controller) -> List<Transfer> {
   @combinations(ends_of).map(settings => controller.transfer(settings))
 }
 
-// Cuts the part with the longest reach. A block of just one combination has no halves.
+// Cuts the part with the longest reach. The halves of a long part share its middle, and so many of
+// their samples. A block that's all samples has no halves.
 pub fn Block.halves(self) -> List<Block> {
-  at = @reaches().find_max_by(reach => reach) else panic("there are three parts")
+  if not @parts.any(has_gaps) { return [] }
+  reaches = @reaches()
+  at = [0, 1, 2].find_max_by(k => (reaches[k], @parts[k].last_position()))
+    else panic("there are three parts")
   part = @parts[at]
-  if part.lowest == part.highest { return [] }
   middle = middle_of(part)
-  [(part.lowest, middle), (middle + part.step, part.highest)].map(((from, to)) => {
+  next = if has_gaps(part) { middle } else { middle + part.step }
+  [(part.lowest, middle), (next, part.highest)].map(((from, to)) => {
     var parts = @parts
     parts[at] = Dial.between(from, to, part.step) else panic("both ends are on the dial")
     Block { parts }

@@ -1,19 +1,24 @@
 import ./controller { Derivative }
+import ./number { Number }
 import ./samples { condition, entry, pi_machine }
 
-fn singles(block: Block) -> List<[Value; 3]> {
+// The different samples of the blocks that have no halves, in order.
+fn singles(block: Block) -> List<(Number, Number, Number)> {
   halves = block.halves()
-  if halves.is_empty() { [block.middle()] } else { halves.flat_map(half => singles(half)) }
+  if halves.is_empty() {
+    return block.samples().map(each => (each.proportional, each.integral, each.derivative))
+  }
+
+  var all = halves.flat_map(half => singles(half)).sorted()
+  all.dedup()
+  all
 }
 
-test "halving reaches each of a block's combinations once" {
+test "halving reaches each of a block's combinations" {
   derivatives = entry(:tv, each(0.5, 9), 9, 0.5).dial
   block = Block { parts: [entry(:kp, 0.1, 2, 0.1).dial, entry(:tn, 990, 999, 1).dial, derivatives] }
-  var all = singles(block).map(values => (values[0], values[1], values[2])).sorted()
-  count = 20 * 10 * (derivatives.last_position() + 1)
-  expect all.size == count
-  all.dedup()
-  expect all.size == count
+  all = singles(block)
+  expect all.size == 20 * 10 * (derivatives.last_position() + 1)
   expect all.first() == (0.1, 990, derivatives.lowest) and all.last() == (2, 999, 9)
 }
 

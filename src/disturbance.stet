@@ -116,39 +116,6 @@ pub fn exceeded(circuit: Loop, load: Load, limits: [Allowed]) -> List<Allowed> {
   limits.filter(allowed => not (figures.of(allowed.figure) <= allowed.value))
 }
 
-// The response from so many seconds after the step.
-fn pieces_after(trace: Trace, seconds: F64) -> List<Piece> {
-  from = seconds / trace.tick - trace.delay
-  var late = trace.pieces.filter(piece => piece.start + piece.width > from)
-  if edit late.first() is some(first) and first.start < from {
-    first.curve = first.curve.part((from - first.start) / first.width, 1.0)
-  }
-
-  late
-}
-
-// For each way to exceed a limit, the logarithm of the factor by which the response is too large.
-// Unlike a recovery time, that never jumps as the settings change. It only guides the search.
-pub fn excesses(circuit: Loop, load: Load, limits: [Allowed]) -> List<F64>? {
-  trace = try follow(circuit, load)
-  (peak, back) = extremes(trace, circuit)
-  var factors = List<F64>()
-  for Allowed { figure, value } in limits {
-    match figure {
-      :peak_deviation => factors.push(peak * load.step / value)
-      :swing_back => factors.push(100.0 * back / peak / max(value, least_swing))
-
-      // Each side counts apart, since settings that pass lie between too slow and swinging out.
-      :recovery_time => {
-        late = pieces_after(trace, value)
-        for side in [1.0, -1.0] { factors.push(furthest(late, side) / load.distance()) }
-      }
-    }
-  }
-
-  factors.map(factor => (factor * shave).ln())
-}
-
 // The response at so many seconds after the step.
 data Point { time: F64, value: F64 }
 

@@ -35,17 +35,6 @@ pub fn distance(min_gain: F64, max_gain: F64, angle: F64) -> F64 {
 pub fn Zone.min_gain(self) -> F64 { min(1.0 / @gain_factor, 1.0 - @radius) }
 fn Zone.max_gain(self) -> F64 { max(@gain_factor, 1.0 + @radius) }
 
-// About what's left of the zone if the curve may be off by this share of its gain, or by this many
-// radians. It only guides the search.
-pub fn Zone.shrunk(self, amount: F64) -> Zone {
-  side_gain = (1.0 - @radius * @radius).sqrt()  // Where a ray from the origin grazes the disk.
-  Zone {
-    gain_factor: max(@gain_factor / amount.exp(), 1.0),
-    angle: max(@angle - amount, 0.0),
-    radius: max(@radius - amount * side_gain, 0.0),
-  }
-}
-
 // The zone with this share of each of its margins.
 pub fn Zone.scaled(self, share: F64) -> Zone {
   Zone { gain_factor: @gain_factor.pow(share), angle: @angle * share, radius: @radius * share }

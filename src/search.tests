@@ -241,8 +241,8 @@ fn machine_of(controller: Str, requirements: Str, conditions: [Str]) -> Machine 
   machine_file.parse(text.replace(";", "\n"))
 }
 
-test "a coarse step that passes only far from the best on the rungs is found" {
-  // The rungs alone gave Xp 100, Tn 14 and Tv 140, which is 9% weaker.
+test "a coarse step that passes only far from the next best is found" {
+  // A grid of pairs only gives Xp 100, Tn 14 and Tv 140, which is 9% weaker.
   machine = machine_of(
     "form = ideal; Xp = 0 to 439 step 20 N; Tn = 0 to 57 step 2 min; Tv = 0 to 1850 step 10 s;"
       + "filter = 171.170189 s",
@@ -275,7 +275,7 @@ test "a second peak that passes only in a narrow window of the band is found" {
 }
 
 test "settings in the corner between the noise limit and a margin are found" {
-  // The rungs alone gave Kp 1.575, 2.75 repeats and Tv 0.0005, which is 1.1% weaker.
+  // A grid of pairs only gives Kp 1.575, 2.75 repeats and Tv 0.0005, which is 1.1% weaker.
   machine = machine_of(
     "form = ideal; Kp = 0 to 1.575000 step 0.005; repeats = 0 to 6.5 step 0.25 /min;"
       + "Tv = 0 to 0.0894 step 0.0001 min; filter = 0.539735 s",
@@ -288,7 +288,7 @@ test "settings in the corner between the noise limit and a margin are found" {
 }
 
 test "the few pairs that pass with a coarse integral setting a step further are found" {
-  // Many pairs pass with Ki 0.004, and the rungs alone found none that did better.
+  // Many pairs pass with Ki 0.004, and nothing leads from them to those that do better.
   machine = machine_of(
     "form = parallel; Kp = 0 to 0.328 step 0.00025; Ki = 0 to 0.034 step 0.0005 /s;"
       + "Kd = 0 to 0.65 step 0.005 s; filter = ratio 11.739712",
@@ -534,7 +534,7 @@ test "settings are found for a pure dead time that mustn't swing back" {
   expect strongest(machine)?.settings == Settings { proportional: 0.013, integral: 300 }
 }
 
-test "settings that are less than 1% stronger than the rungs' are found" {
+test "settings that are less than 1% stronger than the next best are found" {
   machine = machine_of(
     "form = ideal; Kp = 0,01 to 100 step 0,01; Tn = 0 to 9999 step 1 s; Tv = 0 to 999 step 1 s;"
       + "filter = ratio 8",
@@ -601,4 +601,26 @@ test "with a limit near the best that the loop can do, nothing that passes beats
   machine.disturbance = Disturbance { load, limits: [limit] }
   expect verdict.approve(machine, known) is not none
   expect strength_by_chance(machine, known, 1000) < strength_found(machine) * unnoticed
+}
+
+test "a derivative that only helps in the middle of its range is found" {
+  machine = machine_of(
+    "form = parallel; Xp = 0 to 602981 step 1 K; Ki = 0 to 0.212275 step 0.000001 /s;"
+      + "Kd = 0 to 2.168412 step 0.000001 s; filter = ratio 3.883356",
+    "noise gain = 0.145477; gain margin = 3.249221; peak sensitivity = 2.195322",
+    ["gain = 3.220991; lags = none; dead time = 2.556586 s"],
+  )
+
+  expect strength_found(machine) >= 0.099145
+}
+
+test "settings too near a margin for the final check give way to the next step down" {
+  machine = machine_of(
+    "form = parallel; Xp = 0 to 373030 step 10 K; Ki = 0 to 384.537762 step 0.000001 /s",
+    "noise gain = 8; gain margin = 1.425414; phase margin = 27.046172; recovery time = 0.560075 s;"
+      + "[disturbance]; load step = 5; tolerance = 4.471813",
+    ["gain = 2.979352; lags = 0.289385 s, 0.005019 s, 0.012124 s; dead time = 0.133394 s"],
+  )
+
+  expect strongest(machine)?.settings == Settings { proportional: 180, integral: 2.6779 }
 }
