@@ -125,6 +125,24 @@ pub fn Block.lowered(self, values: [F64]) -> List<F64> {
   lowered
 }
 
+fn span_of(values: [F64]) -> F64 {
+  (values.max() else panic("there's a sample")) - (values.min() else panic("there's a sample"))
+}
+
+// The reach that the derivative's part has, by how it changes these quantities from sample to
+// sample against how the other two parts do.
+pub fn Block.effect_in(self, courses: [List<F64>]) -> F64 {
+  (count, others) = (samples_of(@parts[2]).size, reach_of(@parts[0]) + reach_of(@parts[1]))
+  effects = courses.flat_map(course => {
+    across = span_of(course.chunks(count).map(line => line[0]))
+    course.chunks(count).map(line => {
+      if across > 0.0 { others * span_of(line) / across } else { F64.infinity() }
+    })
+  })
+
+  effects.max() else F64.infinity()
+}
+
 fn ends_of(part: Dial) -> List<Value> {
   if part.lowest == part.highest { [part.lowest] } else { [part.lowest, part.highest] }
 }

@@ -65,3 +65,13 @@ test "a dip between samples is no deeper than their lowered values" (lowest_at: 
   for at, floor in uneven.lowered(values) { expect floor.is_near(values[at] - 1.0, 1e-9) }
   expect uneven.lowered(values)[..3].any(floor => floor <= F64(kp_effect))
 }
+
+test "a derivative's effect is judged by the quantity that it changes most" {
+  block = Block {
+    parts: [entry(:kp, 1, 2, 1).dial, entry(:tn, 9, 9, 1).dial, entry(:tv, 1, 2, 1).dial],
+  }
+
+  effect = block.effect_in([[0.0, 0.0, 5.0, 5.0], [0.0, 0.01, 1.0, 1.1]])
+  expect effect.is_near(0.1 * block.reach(), 1e-9)
+  expect block.effect_in([[0.0, 1.0, 0.0, 1.0]]) == F64.infinity()
+}

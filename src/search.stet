@@ -19,7 +19,7 @@ const resolution = 1e-4
 // comes to `resolution` where a whole ridge of settings is nearly as strong as the best.
 const finest_resolution = 1e-7
 const blocks_per_doubling = 400
-const small_reach = 0.005
+const small_reach = 0.01
 
 // If a whole region comes near to passing, the halving stops after this many small blocks.
 const max_small_blocks = 20_000
@@ -100,9 +100,9 @@ fn Evidence.add(edit self, edit trials: Trials, trial: Trial, block: Block) -> B
   @floors.any(floor => floor.all(excess => excess > 0.0))
 }
 
-// Tries a block's samples and its likeliest settings. Returns whether more of it might beat the
+// Tries a block's samples and its likeliest settings. Returns none if no more of it can beat the
 // best.
-fn Search.explore(edit self, block: Block) -> Bool {
+fn Search.explore(edit self, block: Block) -> Evidence? {
   samples = block.samples()
   strengths = samples.map(sample => @strength(sample))
 
@@ -113,7 +113,7 @@ fn Search.explore(edit self, block: Block) -> Bool {
     if evidence.courses.any(course => course[at] > 0.0) { continue }
     @climb(samples[at])
     trial = @trials.any_failed(samples[at]) else continue
-    if evidence.add(edit @trials, trial, block) { return false }
+    if evidence.add(edit @trials, trial, block) { return none }
   }
 
   target = @target()
@@ -126,47 +126,52 @@ fn Search.explore(edit self, block: Block) -> Bool {
     likeliest = block.mixed(weights)
     trial = @trials.worst_failed(likeliest) else {
       @climb(likeliest)
-      return true
+      return evidence
     }
 
-    if evidence.made.has(trial) { return true }
-    if evidence.add(edit @trials, trial, block) { return false }
+    if evidence.made.has(trial) { return evidence }
+    if evidence.add(edit @trials, trial, block) { return none }
   }
 
-  false
+  none
 }
 
-// A block that's yet to be tried, with the strength of its strongest settings. Its scale falls by 1
-// each time that its reach gets a hundred times shorter.
-data Lead { strength: F64, scale: F64, block: Block }
+// A block that's yet to be tried, with the strength of its strongest settings, and the reach of the
+// block that it's a half of.
+data Lead { strength: F64, reach: F64, block: Block }
 
 // Returns none if all of the block is too noisy.
-fn Search.lead(self, take block: Block) -> Lead? {
+fn Search.lead(self, block: Block, reach: F64) -> Lead? {
   corners = block.corners(@machine.controller)
   if not corners.any(corner => @machine.allows_noise_of(corner)) { return none }
-  block.derivative_effect = @trials.derivative_effect(block)
-  scale = min((block.reach().log10() / 2.0).ceil(), 0.0)
-  Lead { strength: try corners.map(corner => corner.i).max(), scale, block }
+  Lead { strength: try corners.map(corner => corner.i).max(), reach, block }
 }
 
-// Far smaller blocks come later, so that a region that nearly passes can't hold up all the others.
-fn comes_first(a: Lead, b: Lead) -> Bool { (a.scale, a.strength) > (b.scale, b.strength) }
+// Blocks come later for each hundred times that they're smaller, so that a region that nearly
+// passes can't hold up all the others.
+fn Lead.rank(self) -> (F64, F64) { (min((@reach.log10() / 2.0).ceil(), 0.0), @strength) }
+
+fn comes_first(a: Lead, b: Lead) -> Bool { a.rank() > b.rank() }
 
 // Goes from the strongest settings down, until no block is left that could beat the best.
 fn Search.try_blocks(edit self, derivatives: Dial) {
   controller = @machine.controller
   whole = Block { parts: [controller.proportional.dial, controller.integral.dial, derivatives] }
-  first = @lead(whole) else return
+  first = @lead(whole, F64.infinity()) else return
   var leads = Heap.of([first], comes_first)
   @small_blocks = 0
   while @small_blocks < max_small_blocks {
-    Lead { strength, block, .. } = leads.pop(comes_first) else return
+    Lead { strength, reach, block: next } = leads.pop(comes_first) else return
     if strength < @target() { continue }
-    if block.reach() < small_reach { @small_blocks += 1 }
-    halves = block.halves()
-    if (block.reach() < max_reach or halves.is_empty()) and not @explore(block) { continue }
-    for half in halves {
-      if @lead(half) is some(lead) { leads.push(lead, comes_first) }
+    if reach < small_reach { @small_blocks += 1 }
+    var block = Block { ..next, derivative_effect: @trials.derivative_effect(next) }
+    if block.reach() < max_reach or block.halves().is_empty() {
+      evidence = @explore(block) else continue
+      block.derivative_effect = min(block.derivative_effect, block.effect_in(evidence.courses))
+    }
+
+    for half in block.halves() {
+      if @lead(half, block.reach()) is some(lead) { leads.push(lead, comes_first) }
     }
   }
 }

@@ -142,11 +142,14 @@ pub fn Trials.passes(edit self, settings: Settings) -> Bool {
 fn Trials.learn(edit self, condition: Size, settings: Settings, fault: Fault) {
   symptoms = @symptoms(:margins(condition), settings)
   spare = -symptom.worst_excess(symptoms.filter(each => each.kind is :approach))
+
+  // It's a little more than these settings need, and has to keep the disk clear of the origin.
+  clearance = 1.1 * (@clearance + spare)
   if fault is :short_of(missed, _)
       and missed.any(required => required.margin is :sensitivity)
-      and spare < max_sweep_error {
-    // It's a little more than these settings need, and keeps the disk clear of the origin.
-    @clearance = min(1.1 * (@clearance + spare), (1.0 - @zone.radius) / 2.0)
+      and spare < max_sweep_error
+      and clearance < (1.0 - @zone.radius) / 2.0 {
+    @clearance = clearance
     @seen.retain((key, _) => key.0 is not :margins(_))
   }
 
