@@ -12,7 +12,8 @@ None.
 5. Recommended settings never amplify noise beyond my limit.
 6. A number or a line in my file is never read as something that I didn't mean, or skipped.
 7. No settings that pass everything have noticeably stronger integral action than those
-   recommended at the top of the report. Only a cautious start is deliberately weaker.
+   recommended at the top of the report, even with a limit close to the best that the loop can do.
+   Only a cautious start is deliberately weaker.
 8. Settings are recommended, or pass, only if every condition meets every limit that I stated on its
    response to a load step, however late it swings back or leaves the tolerance again.
 9. No action of a cautious start is stronger than the share that I asked for.
@@ -22,9 +23,9 @@ None.
 ## Other rules
 - The margins have no defaults, and the peak sensitivity is optional. The text is English.
   Integrating and resonant processes can't be described. There's no rule about Tv against Tn.
-- Integral action is measured as the controller's integral gain, Kp/Tn or Ki. The search ignores
+- Integral action is measured as the controller's integral gain, Kp/Tn or Ki. The search may ignore
   improvements of less than 0.01%. Of settings that are as strong to within that, it prefers ones
-  with no derivative.
+  with no derivative. There's no further rule for ties.
 - The limiting condition is the one that fails first as the integral action alone grows, regardless
   of entry steps. In a tie, it's the first in the file. A failure can be overlooked if it's over
   again within 2% more integral action.
