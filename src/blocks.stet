@@ -109,13 +109,17 @@ pub fn Block.mixed(self, weights: [F64]) -> Settings {
 // quantity bends there. Then straight lines between the samples stay below it all over the block.
 pub fn Block.lowered(self, values: [F64]) -> List<F64> {
   var lowered = copy values, stride = 1
-  for part in reverse @parts {
+  reaches = @reaches()
+  for k, part in reverse @parts {
     if has_gaps(part) {
       share = (F64(middle_of(part)) / F64(part.lowest)).ln() / (2.0 * reach_of(part))
       for at in 0..values.size {
         first = at - at / stride % 3 * stride
-        straight = values[first] + share * (values[first + 2 * stride] - values[first])
-        lowered[at] -= (values[first + stride] - straight).abs()
+        rise = values[first + 2 * stride] - values[first]
+        bend = values[first + stride] - values[first] - share * rise
+
+        // Three samples don't show a bend that goes both ways, which grows quickly with the reach.
+        lowered[at] -= bend.abs() + reaches[k].powi(2) * rise.abs()
       }
     }
 

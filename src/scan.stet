@@ -8,9 +8,10 @@ import ./symptom { Kind, Symptom }
 // From one sample to the next, the frequency grows by at most this share, and the phase changes by
 // at most this many radians.
 const max_stride = 0.15
+const edge_stride = 0.03
 
 // The samples from `start` on, for two turns or until the gain stays below `least_gain`.
-fn walk(circuit: Loop, start: Sample, least_gain: F64) -> List<Sample> {
+fn walk(circuit: Loop, start: Sample, least_gain: F64, radius: F64) -> List<Sample> {
   var samples: List<Sample> = [start], low = start, stride = max_stride
   while low.phase() > start.phase() - 2.0 * tau and circuit.max_gain_above(low.omega) > least_gain {
     high = circuit.sample(low.omega * (1.0 + stride))
@@ -19,7 +20,10 @@ fn walk(circuit: Loop, start: Sample, least_gain: F64) -> List<Sample> {
       stride /= 2.0
     } else {
       samples.push(high)
-      (low, stride) = (high, min(stride * 1.1, max_stride))
+
+      // The best settings' curve often runs along the disk's edge, with two shallow dips.
+      is_at_edge = (distance(high) - radius).abs() < 0.01
+      (low, stride) = (high, min(stride * 1.1, if is_at_edge { edge_stride } else { max_stride }))
     }
   }
 
@@ -176,10 +180,11 @@ pub fn symptoms(circuit: Loop, zone: Zone) -> List<Symptom> {
 
   // It looks well beyond the zone, so that a symptom is seen before it fails.
   wide = Zone { gain_factor: 2.0 / zone.min_gain() }
-  samples = walk(circuit, nyquist.first_sample(circuit, wide) else return found, wide.min_gain())
+  first = nyquist.first_sample(circuit, wide) else return found
+  samples = walk(circuit, first, wide.min_gain(), zone.radius)
   found += symptoms_along(circuit, samples, zone, sign)
   if before_hump(circuit, samples[samples.size - 1], wide.min_gain()) is some(start) {
-    found += symptoms_along(circuit, walk(circuit, start, wide.min_gain()), zone, sign)
+    found += symptoms_along(circuit, walk(circuit, start, wide.min_gain(), zone.radius), zone, sign)
   }
 
   // With no lag, the curve ends in a circle.

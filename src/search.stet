@@ -18,7 +18,7 @@ const resolution = 1e-4
 // It starts with a far smaller share, and doubles that after every so many small blocks. So it only
 // comes to `resolution` where a whole ridge of settings is nearly as strong as the best.
 const finest_resolution = 1e-7
-const blocks_per_doubling = 400
+const blocks_per_doubling = 1200
 const small_reach = 0.01
 
 // If a whole region comes near to passing, the halving stops after this many small blocks.

@@ -624,3 +624,26 @@ test "settings too near a margin for the final check give way to the next step d
 
   expect strongest(machine)?.settings == Settings { proportional: 180, integral: 2.6779 }
 }
+
+test "settings between a slow tail and a later crest are found" {
+  machine = machine_of(
+    "form = series; Kp = 0 to 550.7 step 0.1; Tn = 0 to 101 step 1 s",
+    "noise gain = 74.494355; peak sensitivity = 2.040877; recovery time = 17.88317 s;"
+      + "[disturbance]; load step = 5; tolerance = 0.007155",
+    ["gain = 0.29895; lags = 2.265844 s, 0.703825 s; dead time = 1.171948 s"],
+  )
+
+  expect strongest(machine)?.settings == Settings { proportional: 3.9, integral: 3 }
+}
+
+test "a curve that runs along the disk's edge gets all the way there" {
+  machine = machine_of(
+    "form = ideal; Xp = 0 to 3505 step 0.01 K; Tn = 0 to 2292 step 0.0001 s;"
+      + "Tv = 0 to 16.0994 step 0.0001 s; filter = 8.914483 s",
+    "noise gain = 263; peak sensitivity = 2.044387",
+    ["gain = 0.588406; lags = 30.484061 s, 1.756587 s; dead time = 31.016508 s"],
+  )
+
+  known = Settings { proportional: 77.89, integral: 20.075, derivative: 16.0994 }
+  expect strength_found(machine) >= machine.controller.transfer(known).i
+}

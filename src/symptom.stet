@@ -31,15 +31,24 @@ pub fn worst_excess(symptoms: [Symptom]) -> F64 {
   symptoms.max_by(each => each.excess)?.excess else absent
 }
 
-// The excess that the same symptom has with other settings, where it's the nearest of its kind.
-fn Symptom.among(self, others: [Symptom]) -> F64 {
-  var nearest = F64.infinity(), excess = absent
+fn Symptom.nearest(self, others: [Symptom]) -> Symptom? {
+  var least = F64.infinity(), found: Symptom? = none
   for other in others {
     distance = (other.place - @place).abs()
-    if other.kind == @kind and distance < nearest { (nearest, excess) = (distance, other.excess) }
+    if other.kind == @kind and distance < least { (least, found) = (distance, other) }
   }
 
-  excess
+  found
+}
+
+// The excess that one of a sample's own symptoms has in another sample. Two are only the same
+// symptom if each is the other's nearest.
+fn Symptom.among(self, own: [Symptom], others: [Symptom]) -> F64 {
+  if @nearest(others) is some(other) and other.nearest(own)?.place == @place {
+    other.excess
+  } else {
+    absent
+  }
 }
 
 // Takes the symptoms of several samples of similar settings. Each that fails, and is the worst of
@@ -51,7 +60,7 @@ pub fn courses(samples: [List<Symptom>]) -> List<List<F64>> {
       if each.excess > 0.0
           and not found.any(course => course[at] == each.excess)
           and not symptoms.any(other => other.kind == each.kind and other.excess > each.excess) {
-        found.push(samples.map(others => each.among(others)))
+        found.push(samples.map(others => each.among(symptoms, others)))
       }
     }
   }
