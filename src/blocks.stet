@@ -118,8 +118,9 @@ pub fn Block.lowered(self, values: [F64]) -> List<F64> {
         rise = values[first + 2 * stride] - values[first]
         bend = values[first + stride] - values[first] - share * rise
 
-        // Three samples don't show a bend that goes both ways, which grows quickly with the reach.
-        lowered[at] -= bend.abs() + reaches[k].powi(2) * rise.abs()
+        // A sag counts twice, since it may be a kink near one end. Three samples don't show a bend
+        // that goes both ways, which grows quickly with the reach.
+        lowered[at] -= max(bend, -2.0 * bend) + reaches[k].powi(2) * rise.abs()
       }
     }
 

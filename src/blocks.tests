@@ -62,7 +62,7 @@ test "a dip between samples is no deeper than their lowered values" (lowest_at: 
   })
 
   // Each Kp is a sample, so what that adds needs no lowering.
-  depth = 1.0 + 2.0.ln().powi(2) * (F64(lowest_at) / 32.0).abs()
+  depth = 2.0 + 2.0.ln().powi(2) * (F64(lowest_at) / 32.0).abs()
   for at, floor in uneven.lowered(values) { expect floor.is_near(values[at] - depth, 1e-9) }
   expect uneven.lowered(values)[..3].any(floor => floor <= F64(kp_effect))
 }

@@ -647,3 +647,15 @@ test "a curve that runs along the disk's edge gets all the way there" {
   known = Settings { proportional: 77.89, integral: 20.075, derivative: 16.0994 }
   expect strength_found(machine) >= machine.controller.transfer(known).i
 }
+
+test "settings are found just before a swing back sets in" {
+  machine = machine_of(
+    "form = series; Xp = 0 to 57059.04 step 0.001 K; Tn = 0 to 48251.468 step 0.001 s",
+    "noise gain = 97; gain margin = 3.044075; phase margin = 55.669674; swing back = 0;"
+      + "[disturbance]; load step = 5; tolerance = 0.011136",
+    ["gain = 1.160051; lags = 72.244203 s, 4.884417 s, 12.303545 s; dead time = 36.330971 s"],
+  )
+
+  known = Settings { proportional: 151.859, integral: 73.747 }
+  expect strength_found(machine) >= machine.controller.transfer(known).i
+}

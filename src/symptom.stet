@@ -41,14 +41,12 @@ fn Symptom.nearest(self, others: [Symptom]) -> Symptom? {
   found
 }
 
-// The excess that one of a sample's own symptoms has in another sample. Two are only the same
-// symptom if each is the other's nearest.
+// The excess that one of a sample's own symptoms has in another sample. The nearest there may
+// really go with a different one of its own, so the difference between those two is taken off.
 fn Symptom.among(self, own: [Symptom], others: [Symptom]) -> F64 {
-  if @nearest(others) is some(other) and other.nearest(own)?.place == @place {
-    other.excess
-  } else {
-    absent
-  }
+  other = @nearest(others) else return absent
+  partner = other.nearest(own) else panic("this symptom is of that kind")
+  other.excess - (partner.excess - @excess).abs()
 }
 
 // Takes the symptoms of several samples of similar settings. Each that fails, and is the worst of
