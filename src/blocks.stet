@@ -1,5 +1,4 @@
 // Blocks of settings, for a search that rules out many at a time and halves the rest.
-import arrays
 import ./controller { Controller, Settings, Transfer }
 import ./dial { Dial, Value }
 import ./response { Loop, Process }
@@ -94,7 +93,7 @@ pub fn Block.samples(self) -> List<Settings> { @combinations(samples_of) }
 // The settings that are nearest to the samples' mean by ratio, with weights that add up to 1.
 pub fn Block.mixed(self, weights: [F64]) -> Settings {
   samples = @samples()
-  [proportional, integral, derivative] = arrays.map([0, 1, 2], k => {
+  values = List.filled_by(3, k => {
     part = @parts[k]
     var mean = 1.0
     for at, weight in weights { mean *= F64(samples[at].values()[k]).pow(weight) }
@@ -102,7 +101,7 @@ pub fn Block.mixed(self, weights: [F64]) -> Settings {
     part.value_at(position.round().to_int_clamped(0, part.last_position()))
   })
 
-  Settings { proportional, integral, derivative }
+  Settings { proportional: values[0], integral: values[1], derivative: values[2] }
 }
 
 // Takes a smooth quantity's value at each sample, and lowers it by several times as much as the
