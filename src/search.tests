@@ -659,3 +659,14 @@ test "settings are found just before a swing back sets in" {
   known = Settings { proportional: 151.859, integral: 73.747 }
   expect strength_found(machine) >= machine.controller.transfer(known).i
 }
+
+test "the one step at which a late crest is lowest is found" {
+  machine = machine_of(
+    "form = series; Xp = 0 to 6100 step 100 K; repeats = 0 to 5.08 step 0.01 /s",
+    "noise gain = 56; peak sensitivity = 2.226263; peak deviation = 8.63969;"
+      + "recovery time = 17.098823 s; [disturbance]; load step = 5; tolerance = 0.105211",
+    ["gain = 17.396704; lags = 22.743313 s, 0.366405 s, 0.763376 s; dead time = 0.402653 s"],
+  )
+
+  expect strongest(machine)?.settings == Settings { proportional: 200, integral: 0.18 }
+}

@@ -27,6 +27,9 @@ pub const failure = Symptom { kind: :other, excess: 1.0 }
 // The excess of a symptom that isn't there at all.
 const absent = -1.0
 
+// A poor stand-in has to fall well out of line, or a course would look straighter than it is.
+const mismatch_weight = 4.0
+
 pub fn worst_excess(symptoms: [Symptom]) -> F64 {
   symptoms.max_by(each => each.excess)?.excess else absent
 }
@@ -42,22 +45,23 @@ fn Symptom.nearest(self, others: [Symptom]) -> Symptom? {
 }
 
 // The excess that one of a sample's own symptoms has in another sample. The nearest there may
-// really go with a different one of its own, so the difference between those two is taken off.
+// really go with a different one of its own. Then it only stands in as far as those two are alike.
 fn Symptom.among(self, own: [Symptom], others: [Symptom]) -> F64 {
   other = @nearest(others) else return absent
   partner = other.nearest(own) else panic("this symptom is of that kind")
-  other.excess - (partner.excess - @excess).abs()
+  other.excess - mismatch_weight * (partner.excess - @excess).abs()
 }
 
-// Takes the symptoms of several samples of similar settings. Each that fails, and is the worst of
-// its kind in its sample, has a course: its excess in every sample.
+// Takes the symptoms of several samples of similar settings. Each that fails, and is the worst or
+// the first of its kind in its sample, has a course: its excess in every sample.
 pub fn courses(samples: [List<Symptom>]) -> List<List<F64>> {
   var found = List<List<F64>>()
   for at, symptoms in samples {
     for each in symptoms {
-      if each.excess > 0.0
-          and not found.any(course => course[at] == each.excess)
-          and not symptoms.any(other => other.kind == each.kind and other.excess > each.excess) {
+      if each.excess <= 0.0 or found.any(course => course[at] == each.excess) { continue }
+      rivals = symptoms.filter(other => other.kind == each.kind)
+      if rivals.all(other => other.excess <= each.excess)
+          or rivals.all(other => other.place >= each.place) {
         found.push(samples.map(others => each.among(symptoms, others)))
       }
     }
