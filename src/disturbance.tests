@@ -1,13 +1,12 @@
 import math
 import random
 import ./controller { Transfer }
-import ./machine_file
 import ./model { spread }
 import ./nyquist
 import ./response { Process }
+import ./samples { machine_from, settings_from }
 import ./sheets { Convention, Sheet }
 import ./stepped
-import ./typed_settings
 
 fn figures_of(p: F64, i: F64, process: Process, load: Load) -> Figures {
   circuit = Loop { controller: Transfer { p, i, d: 0.0, filter: 0.0 }, process }
@@ -88,8 +87,8 @@ test "the figures are the slow model's, in any convention" (
   var rng = random.new(seed)
   sheet = Sheet.draw(edit rng, convention)
   values = sheet.draw_values(edit rng)
-  machine = machine_file.parse(sheet.text())
-  settings = typed_settings.parse(machine, values.map(value => sheet.spell(value)))
+  machine = machine_from(sheet)
+  settings = settings_from(sheet, values)
   circuit = machine.conditions[0].under(machine.controller.transfer(settings))
   if nyquist.stability(circuit) is not :stable { return }
 

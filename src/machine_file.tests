@@ -1,11 +1,8 @@
 import random
 import ./model { Complex, open_loop, spread }
-import ./samples { condition }
+import ./samples { condition, settings_from }
 import ./sheets { Convention, Layout, Proportional, Sheet, Unit, real }
-import ./typed_settings
-
-const oven: Str = embed "../examples/oven.txt"
-const tension: Str = embed "../examples/tension.txt"
+import ./texts { oven, tension, with_disturbance }
 
 test "a whole file" {
   machine = parse(oven)
@@ -24,14 +21,16 @@ test "a whole file" {
   expect parse(tension).mark == :point
 }
 
-// What's said about the oven's file after this edit.
-fn after_edit(before: Str, after: Str) -> Text {
-  _ = parse(oven.replace(before, after)) catch mistake {
+fn said_about(file: Str) -> Text {
+  _ = parse(file) catch mistake {
     return if mistake.line is some(line) { "{line}: {mistake.message}" } else { mistake.message }
   }
 
   "accepted"
 }
+
+// What's said about the oven's file after this edit.
+fn after_edit(before: Str, after: Str) -> Text { said_about(oven.replace(before, after)) }
 
 test after_edit {
   "3 min, 25 s", "none"            => "accepted"
@@ -90,14 +89,9 @@ test with_lines {
   "[disturbance]; [disturbance]"                  => "32: [disturbance] is given twice"
 }
 
-fn with_limit(line: Str) -> Text {
-  after_edit(
-    "[requirements]",
-    "[disturbance]\nload step = 5\ntolerance = 1\n[requirements]\n{line}",
-  )
-}
+fn said_about_limit(line: Str) -> Text { said_about(with_disturbance(oven, [line])) }
 
-test with_limit {
+test said_about_limit {
   "peak deviation = 0,000001" => "accepted"
   "peak deviation = 0"        => "15: peak deviation: has to be above 0"
   "swing back = 0"            => "accepted"
@@ -128,7 +122,7 @@ fn expect_the_written_loop(convention: Convention, edit rng: random.Rng) {
   sheet = Sheet.draw(edit rng, convention)
   values = sheet.draw_values(edit rng)
   machine = parse(sheet.text())
-  settings = typed_settings.parse(machine, values.map(value => sheet.spell(value)))
+  settings = settings_from(sheet, values)
   (transfer, pid) = (machine.controller.transfer(settings), sheet.pid(values))
   expect (transfer.noise_gain() / pid.noise_gain()).is_near(1.0, 1e-9)
   expect machine.max_noise_gain == real(sheet.noise_limit)
@@ -182,7 +176,7 @@ test "at no frequency is noise amplified by more than the noise gain and the int
   sheet.filter = min(sheet.filter * each(1, 10, 100), 1_000_000_000_000_000)
   machine = parse(sheet.text())
   values = sheet.draw_values(edit rng, reach: 30.0)
-  settings = typed_settings.parse(machine, values.map(value => sheet.spell(value)))
+  settings = settings_from(sheet, values)
   (transfer, pid) = (machine.controller.transfer(settings), sheet.pid(values))
   for byte in 0..=255 {
     omega = spread(u8(byte), 1e-6, 1e6)
@@ -198,13 +192,9 @@ test "a word processor's line break doesn't hide a condition in a comment" {
 
 test "any value that stops at a comma is refused on its line" (convention: Convention, seed: u64) {
   var rng = random.new(seed)
-  limits = "[disturbance]\nload step = 5\ntolerance = 1\n[requirements]\n"
-    + "peak deviation = 3\nswing back = 5\nrecovery time = 15 min"
-  lines = Sheet.draw(edit rng, convention)
-    .text()
-    .replace("[requirements]", limits)
-    .lines()
-    .map(line => Text(line))
+  limits = ["peak deviation = 3", "swing back = 5", "recovery time = 15 min"]
+  file = with_disturbance(Sheet.draw(edit rng, convention).text(), limits)
+  lines = file.lines().map(line => Text(line))
   for at, line in lines {
     if not line.contains("=") { continue }
 

@@ -5,14 +5,13 @@ import ./audit
 import ./model { sampled_count, spread }
 import ./sheets { Convention, Sheet, millionths }
 import ./stepped
-
-const oven: Str = embed "../examples/oven.txt"
-const oven_load: Str = embed "../examples/oven_load.txt"
-const tension: Str = embed "../examples/tension.txt"
+import ./texts { oven, oven_load, tension, with_disturbance }
 
 fn with_tool(scene: fn()) {
   scenarios.run(main, autostart: false, files: [("oven", oven), ("tension", tension)], scene)
 }
+
+fn check_command(sheet: Sheet, values: [Int]) -> Text { "check - {sheet.words(values).join(" ")}" }
 
 fn refusal(message: Str) -> CommandResult {
   CommandResult { exit_code: 2, stderr: "looptune: {message}\n" }
@@ -194,8 +193,7 @@ test "what check says of a generated file is true by the model" (convention: Con
   sheet = Sheet.draw(edit rng, convention)
   values = sheet.draw_values(edit rng)
   with_tool(() => {
-    words = values.map(value => sheet.spell(value)).join(" ")
-    ran = run_command("check - {words}", input: sheet.text())
+    ran = run_command(check_command(sheet, values), input: sheet.text())
     has_passed = ran.stdout.starts_with("These settings pass:\n")
     expect has_passed or ran.stdout.starts_with("These settings FAIL:\n")
     expect ran.exit_code == (if has_passed { 0 } else { 1 }) and ran.stderr == ""
@@ -265,29 +263,28 @@ test "with decimal commas, check doesn't take 1.200 for 1,2" with scenarios {
   })
 }
 
+const foil_and_board: Str = """
+  [controller]
+  form = ideal
+  Kp = 2 to 5 step 0,5
+  Tn = 60 to 200 step 10 s
+  Tv = 0 to 60 step 10 s
+  filter = ratio 8
+  [requirements]
+  peak sensitivity = 1,8
+  noise gain = 120
+  [condition Folie]
+  gain = 1,5
+  lags = 120 s, 60 s, 20 s
+  dead time = 5 s
+  [condition Karton]
+  gain = 1,1
+  lags = 200 s, 70 s, 20 s
+  dead time = 8 s
+  """
+
 test "with no limit stated, a disturbance only adds its table" with scenarios {
-  input = """
-    [controller]
-    form = ideal
-    Kp = 2 to 5 step 0,5
-    Tn = 60 to 200 step 10 s
-    Tv = 0 to 60 step 10 s
-    filter = ratio 8
-    [requirements]
-    peak sensitivity = 1,8
-    noise gain = 120
-    [disturbance]
-    load step = 5
-    tolerance = 0,34
-    [condition Folie]
-    gain = 1,5
-    lags = 120 s, 60 s, 20 s
-    dead time = 5 s
-    [condition Karton]
-    gain = 1,1
-    lags = 200 s, 70 s, 20 s
-    dead time = 8 s
-    """
+  input = with_disturbance(foil_and_board, tolerance: "0,34")
   expected = """
     Recommended settings:
       Kp = 3,5
@@ -459,29 +456,8 @@ test "a response that can't be followed is inconclusive, and fails every stated 
 }
 
 test "tune keeps the swing back within its limit" with scenarios {
-  input = """
-    [controller]
-    form = ideal
-    Kp = 2 to 5 step 0,5
-    Tn = 60 to 200 step 10 s
-    Tv = 0 to 60 step 10 s
-    filter = ratio 8
-    [requirements]
-    peak sensitivity = 1,8
-    noise gain = 120
-    swing back = 10
-    [disturbance]
-    load step = 6
-    tolerance = 0,85
-    [condition Folie]
-    gain = 1,5
-    lags = 110 s, 60 s, 20 s
-    dead time = 5 s
-    [condition Karton]
-    gain = 1
-    lags = 225 s, 70 s, 20 s
-    dead time = 8 s
-    """
+  changed = foil_and_board.replace("120 s", "110 s").replace("1,1\nlags = 200 s", "1\nlags = 225 s")
+  input = with_disturbance(changed, ["swing back = 10"], load_step: "6", tolerance: "0,85")
   expected = """
     Recommended settings:
       Kp = 3,5
@@ -559,30 +535,8 @@ test "a late swing out of the tolerance counts against the recovery time" with s
 }
 
 test "if only the limits stand in the way, tune shows how far off they are" with scenarios {
-  input = """
-    [controller]
-    form = ideal
-    Kp = 2 to 5 step 0,5
-    Tn = 60 to 200 step 10 s
-    Tv = 0 to 60 step 10 s
-    filter = ratio 8
-    [requirements]
-    peak sensitivity = 1,8
-    noise gain = 120
-    peak deviation = 1
-    recovery time = 3600 s
-    [disturbance]
-    load step = 5
-    tolerance = 0,84
-    [condition Folie]
-    gain = 1,5
-    lags = 120 s, 60 s, 20 s
-    dead time = 5 s
-    [condition Karton]
-    gain = 1,1
-    lags = 200 s, 70 s, 20 s
-    dead time = 8 s
-    """
+  limits = ["peak deviation = 1", "recovery time = 3600 s"]
+  input = with_disturbance(foil_and_board, limits, tolerance: "0,84")
   expected = """
     No settings were found that pass. This is how the strongest settings that keep the margins and the noise limit do:
 
@@ -608,8 +562,7 @@ test "if only the limits stand in the way, tune shows how far off they are" with
 
 test "with limits, tune still evaluates the weakest settings if none keep the margins"
     with scenarios {
-  limited = "[disturbance]\nload step = 5\ntolerance = 1\n[requirements]\nswing back = 10"
-  input = tension.replace("gain = 18", "gain = 18000000").replace("[requirements]", limited)
+  input = with_disturbance(tension.replace("gain = 18", "gain = 18000000"), ["swing back = 10"])
   with_tool(() => {
     ran = run_command("tune -", input: input)
     expect ran.exit_code == 1 and printed_settings(ran.stdout) == ""
@@ -626,6 +579,15 @@ test "a limit needs a disturbance, and a disturbance needs a tolerance" with sce
     expect run_command("check - 40 300 20", input: input + "[disturbance]\nload step = 6")
       == refusal("line 32: [disturbance] needs a line for tolerance")
   })
+}
+
+// Takes the peak deviation, the swing back and the recovery time, in millionths.
+fn limit_lines(sheet: Sheet, limits: [Int]) -> List<Text> {
+  [
+    "peak deviation = {sheet.spell(limits[0])}",
+    "swing back = {sheet.spell(limits[1])}",
+    "recovery time = {sheet.spell(limits[2])} s",
+  ]
 }
 
 test "what check says of a generated file's load step is true by the slow model" (
@@ -647,18 +609,11 @@ test "what check says of a generated file's load step is true by the slow model"
   var limits = List.filled_by(3, at => 1 + millionths(ranges[at].1 * spread(shares[at], 0.9, 1.2)))
   limits[1] = min(limits[1], 100_000_000)
 
-  var lines =
-    "[disturbance]\nload step = 400\ntolerance = {sheet.spell(tolerance)}\n[requirements]\n"
-  for at in reverse 0..3 {
-    lines.add(
-      "{audit.figure_labels[at]} = {sheet.spell(limits[at])}{if at == 2 { " s" } else { "" }}\n"
-    )
-  }
-
-  input = sheet.text().replace("[requirements]\n", lines)
+  lines = limit_lines(sheet, limits).reversed()
+  input = with_disturbance(sheet.text(), lines, load_step: "400", tolerance: sheet.spell(tolerance))
     + if has_own_step { "load step = 700" } else { "" }
   with_tool(() => {
-    ran = run_command("check - {values.map(value => sheet.spell(value)).join(" ")}", input: input)
+    ran = run_command(check_command(sheet, values), input: input)
     audit.expect_figures(sheet, product, ranges, limits, ran.stdout)
     for at, (least, _) in ranges {
       if least > sheets.real(limits[at]) { expect ran.exit_code == 1 }
@@ -768,16 +723,10 @@ const band_machine: Str = """
   dead time = 50 s
   """
 
-fn with_limit(input: Str, limit: Str) -> Text {
-  input.replace(
-    "[requirements]",
-    "[disturbance]\nload step = 5\ntolerance = 0,5\n[requirements]\n{limit}",
-  )
-}
-
 test "a cautious start's band is rounded up, and has to stay in its range" with scenarios {
   with_tool(() => {
-    expect_start(with_limit(band_machine, "swing back = 10"), 70, ["Xp = 730 K", "Tn = 50 s"])
+    limited = with_disturbance(band_machine, ["swing back = 10"], tolerance: "0,5")
+    expect_start(limited, 70, ["Xp = 730 K", "Tn = 50 s"])
     expect_no_start(band_machine, 10, ["Xp would be out of range."])
   })
 }
@@ -819,7 +768,7 @@ test "a cautious start that would fail check isn't recommended, for check's reas
 test "if tune finds no settings, --cautious adds nothing" with scenarios {
   input = each(
     band_machine.replace("noise gain = 30", "noise gain = 0,01"),
-    with_limit(band_machine, "peak deviation = 1"),
+    with_disturbance(band_machine, ["peak deviation = 1"], tolerance: "0,5"),
   )
 
   with_tool(() => {
@@ -963,19 +912,16 @@ test "with requirements near a generated loop's figures, none that passes is sho
   var sheet = Sheet.draw(edit rng, convention)
   sheet.products.truncate(1)
   sheet.margins = [none, none, millionths(100.0)]
-  command = "check - {sheet.draw_values(edit rng).map(value => sheet.spell(value)).join(" ")}"
+  command = check_command(sheet, sheet.draw_values(edit rng))
   shares = List.filled_by(6, _ => 1.0 + (2.0 * rng.float() - 1.0).powi(3) * 0.01)
-  heading = "[disturbance]\nload step = 5\ntolerance = 1\n[requirements]\n"
   with_tool(() => {
-    plain = run_command(command, input: sheet.text().replace("[requirements]\n", heading)).stdout
+    plain = run_command(command, input: with_disturbance(sheet.text())).stdout
     shown = audit.shown_figures(sheet, sheet.products[0], plain) else return
     near = List.filled_by(6, at => max(millionths(shown[at] * shares[at]), 1))
     fitted = Sheet { ..sheet, margins: [max(near[0], 1_000_001), near[1], max(near[2], 1_000_001)] }
 
-    limits = "peak deviation = {sheet.spell(near[3])}\n"
-      + "swing back = {sheet.spell(min(near[4], 100_000_000))}\n"
-      + "recovery time = {sheet.spell(near[5])} s\n"
-    ran = run_command(command, input: fitted.text().replace("[requirements]\n", heading + limits))
+    limits = limit_lines(sheet, [near[3], min(near[4], 100_000_000), near[5]])
+    ran = run_command(command, input: with_disturbance(fitted.text(), limits))
     audit.expect_no_false_alarm(sheet, sheet.products[0], plain, ran.stdout)
   })
 }

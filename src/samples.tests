@@ -1,9 +1,12 @@
-// Machines for the tests of several modules.
-import ./controller { Controller, Entry, Symbol }
+// Machines and settings for the tests of several modules.
+import ./controller { Controller, Entry, Settings, Symbol }
 import ./dial { Dial, Step, Value }
 import ./machine { Condition, Machine }
+import ./machine_file
 import ./margins { Required }
 import ./response { Process }
+import ./sheets { Sheet }
+import ./typed_settings
 
 pub fn entry(symbol: Symbol, from: Value, to: Value, step: Step) -> Entry {
   Entry { symbol, dial: Dial.between(from, to, step) else panic("the range holds a step") }
@@ -31,4 +34,12 @@ pub fn pi_machine(conditions: [Condition]) -> Machine {
     max_noise_gain: 100.0,
     conditions: copy conditions,
   }
+}
+
+// What the program reads from a sheet's file.
+pub fn machine_from(sheet: Sheet) -> Machine { machine_file.parse(sheet.text()) }
+
+// What it reads if these values, one for each of the sheet's knobs, are given to `check`.
+pub fn settings_from(sheet: Sheet, values: [Int]) -> Settings {
+  typed_settings.parse(machine_from(sheet), sheet.words(values))
 }

@@ -6,9 +6,8 @@ import ./machine_file
 import ./margins { Required }
 import ./model { Drawn, sampled_count, sampled_margins, spread }
 import ./number { Number }
-import ./samples { condition, entry, pi_machine }
+import ./samples { condition, entry, machine_from, pi_machine, settings_from }
 import ./sheets { Convention, Sheet, Unit }
-import ./typed_settings
 
 // A generated machine, whose second condition is the first with another gain and dead time.
 data DrawnMachine {
@@ -198,7 +197,7 @@ test "in any convention, a search from elsewhere doesn't beat the answer" (
 ) {
   set_time_limit(120s)
   var rng = random.new(seed)
-  machine = machine_file.parse(Sheet.draw(edit rng, convention).text())
+  machine = machine_from(Sheet.draw(edit rng, convention))
   start = best_of_scattered(machine, edit rng) else return
   expect strength_by_chance(machine, start, 3000) < strength_found(machine) * unnoticed
 }
@@ -390,9 +389,8 @@ test "settings that are known to pass don't beat the answer, however few others 
     if knob.is_inverse() { knob.to = values[1] } else { knob.from = values[1] }
   }
 
-  written = machine_file.parse(sheet.text())
-  known = typed_settings.parse(written, values.map(value => sheet.spell(value)))
-  machine = fitted_to(written, known) else return
+  known = settings_from(sheet, values)
+  machine = fitted_to(machine_from(sheet), known) else return
   expect verdict.approve(machine, known) is not none
   expect machine.controller.transfer(known).i < strength_found(machine) * unnoticed
 }
@@ -427,8 +425,8 @@ test "the derivative stays off if the strongest integral action in range passes 
     if knob.is_inverse() { knob.from = values[at] } else { knob.to = values[at] }
   }
 
-  machine = machine_file.parse(sheet.text())
-  known = typed_settings.parse(machine, values.map(value => sheet.spell(value)))
+  machine = machine_from(sheet)
+  known = settings_from(sheet, values)
   if verdict.approve(machine, known) is not none {
     expect strongest(machine)?.settings.derivative == 0
   }
@@ -491,7 +489,7 @@ test "with limits on long dials, known settings and a search from them don't win
   var rng = random.new(seed)
   var sheet = Sheet.draw(edit rng, convention)
   sheet.products.truncate(2)
-  free = machine_file.parse(sheet.text())
+  free = machine_from(sheet)
   known = passing_settings(free, edit rng) else return
   machine = limited_to(free, known, limits) else panic("the response dies away")
   expect verdict.approve(machine, known) is not none
@@ -592,7 +590,7 @@ test "with a limit near the best that the loop can do, nothing that passes beats
   var sheet = Sheet.draw(edit rng, convention)
   sheet.products.truncate(2)
   for edit knob in sheet.knobs { knob.step = max(knob.step / 10.pow(rng.below(3)), 1) }
-  var machine = machine_file.parse(sheet.text())
+  var machine = machine_from(sheet)
   start = passing_settings(machine, edit rng) else return
   tolerance = machine.conditions[0].process.gain.abs() * 0.3 * 0.003.pow(rng.float())
   load = Load { step: 1.0, tolerance }

@@ -126,6 +126,9 @@ pub fn Sheet.spell(self, value: Int) -> Text {
   "{sign}{value.abs() / 1_000_000}{mark}{(value.abs() % 1_000_000).zero_pad(6)}"
 }
 
+// The values as they're typed after `check`.
+pub fn Sheet.words(self, values: [Int]) -> List<Text> { values.map(value => @spell(value)) }
+
 fn Sheet.spell_time(self, time: Time) -> Text { "{@spell(time.millionths)} {time.unit.name}" }
 
 pub fn Sheet.text(self) -> Text {

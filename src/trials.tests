@@ -1,10 +1,8 @@
 import random
 import ./disturbance { Allowed, Load }
 import ./machine { Disturbance }
-import ./machine_file
-import ./samples { condition, pi_machine }
+import ./samples { condition, machine_from, pi_machine, settings_from }
 import ./sheets { Convention, Sheet }
-import ./typed_settings
 
 test "settings fail a trial just if the final check refuses them" (
   convention: Convention,
@@ -12,7 +10,7 @@ test "settings fail a trial just if the final check refuses them" (
 ) {
   var rng = random.new(seed)
   sheet = Sheet.draw(edit rng, convention)
-  var machine = machine_file.parse(sheet.text())
+  var machine = machine_from(sheet)
   machine.disturbance = Disturbance {
     load: Load { step: 1.0, tolerance: 1.0 },
     limits: [Allowed { figure: :swing_back, value: 2.0 }],
@@ -20,8 +18,7 @@ test "settings fail a trial just if the final check refuses them" (
 
   var trials = Trials(machine)
   for _ in 0..5 {
-    words = sheet.draw_values(edit rng).map(value => sheet.spell(value))
-    settings = typed_settings.parse(machine, words)
+    settings = settings_from(sheet, sheet.draw_values(edit rng))
     is_approved = verdict.approve(machine, settings) is not none
     expect (trials.any_failed(settings) is none) == is_approved
     expect (trials.worst_failed(settings) is none) == is_approved
