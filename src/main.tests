@@ -55,6 +55,26 @@ test "check takes only settings that can be keyed in" with scenarios {
   })
 }
 
+test "check doesn't round a band that's between two steps" with scenarios {
+  input = """
+    [controller]
+    form = ideal
+    Xp = 1 to 999,9 step 0,1 K
+    Tn = 1 to 9999 step 1 s
+    [requirements]
+    peak sensitivity = 1,6
+    noise gain = 30
+    [condition Folie]
+    gain = 2,4
+    lags = 180 s, 25 s
+    dead time = 20 s
+    """
+  with_tool(() => {
+    expect run_command("check - 80,05 200", input: input)
+      == refusal("Xp: 80,05 isn't a multiple of 0,1 from 1,0 to 999,9")
+  })
+}
+
 test "with decimal commas, check doesn't take 1.200 for 1,2" with scenarios {
   input = oven.replace("Tv = 0 to 999 step 1 s", "Tv = 0 to 9999 step 0,001 s")
   with_tool(() => {
@@ -69,6 +89,27 @@ test "a file that's missing or wrong" with scenarios {
     expect run_command("check - 1 1") == refusal("there's no [controller]")
     expect run_command("check - 1 1", input: oven.replace("2,4", "0"))
       == refusal("line 18: gain: can't be 0")
+  })
+}
+
+test "a lag of 1.200 s is refused, even in a file with no decimal commas" with scenarios {
+  input = """
+    [controller]
+    form = ideal
+    Xp = 1 to 999 step 1 K
+    Tn = 1 to 9999 step 1 s
+    [requirements]
+    peak sensitivity = 2
+    noise gain = 30
+    [condition Folie]
+    gain = 2
+    lags = 1.200 s, 25 s
+    dead time = 20 s
+    """
+  with_tool(() => {
+    expect run_command("tune -", input: input) == refusal(
+      `line 10: lags: "1.200" could mean thousands: leave the point out, or add a 0 if it marks decimals`
+    )
   })
 }
 

@@ -113,23 +113,95 @@ test "a cautious start's band is rounded up, and has to stay in its range" with 
   })
 }
 
+const roller: Str = """
+  [controller]
+  form = ideal
+  Kp = 1 to 20 step 1
+  Tn = 10 to 200 step 10 s
+  [requirements]
+  gain margin = 2
+  phase margin = 45
+  noise gain = 30
+  [condition Walze]
+  gain = 1
+  lags = 1000 s
+  dead time = 10 s
+  """
+
+test "a cautious start that loses a margin is refused after the whole report" with scenarios {
+  expected = """
+    Recommended settings:
+      Kp = 20
+      Tn = 70 s
+      The form is ideal, and the output must fall as the measurement rises.
+
+    condition   loop    gain margin  phase margin  peak sensitivity
+    (required)  stable         >= 2        >= 45°                 -
+    Walze       stable         7.37         47.6°              1.32
+
+    The noise gain is 20.00, within the limit of 30.
+
+    Limiting condition: Walze
+      With 11.8 % more integral action, it fails on phase margin.
+      With Kp one step higher, it's out of range.
+      With Tn one step lower, Walze fails on phase margin.
+
+    No cautious start is recommended at 30 % of the gain.
+      Walze fails on phase margin.
+
+    """
+  with_tool(() => {
+    expect run_command("tune - --cautious 30", input: roller) == CommandResult { stdout: expected }
+  })
+}
+
+test "a cautious start that's unstable is refused after the whole report" with scenarios {
+  input = """
+    [controller]
+    form = ideal
+    Kp = 5 to 100 step 5
+    Tn = 4 to 20 step 4 s
+    Tv = 0 to 1 step 1 s
+    filter = ratio 20
+    [requirements]
+    peak sensitivity = 1,6
+    noise gain = 2500
+    [condition Kessel]
+    gain = 100
+    lags = 100 s, 100 s
+    dead time = 0 s
+    """
+  expected = """
+    Recommended settings:
+      Kp = 100
+      Tn = 4 s
+      Tv = 1 s
+      The form is ideal, and the output must fall as the measurement rises.
+
+    condition   loop    gain margin  phase margin  peak sensitivity
+    (required)  stable            -             -            <= 1,6
+    Kessel      stable         4,40         43,9°              1,35
+
+    The noise gain is 2100,00, within the limit of 2500.
+
+    Limiting condition: Kessel
+      With 57,8 % more integral action, it fails on peak sensitivity.
+      With Kp one step higher, it's out of range.
+      With Tn one step lower, it's out of range.
+      With Tv one step higher, it's out of range.
+
+    No cautious start is recommended at 5 % of the gain.
+      Kessel is unstable, with 2 poles in the right half-plane.
+
+    """
+  with_tool(() => {
+    expect run_command("tune - --cautious 5", input: input) == CommandResult { stdout: expected }
+  })
+}
+
 test "a cautious start that would fail check isn't recommended, for check's reasons"
     with scenarios {
   set_time_limit(120s)
-  roller = """
-    [controller]
-    form = ideal
-    Kp = 1 to 20 step 1
-    Tn = 10 to 200 step 10 s
-    [requirements]
-    gain margin = 2
-    phase margin = 45
-    noise gain = 30
-    [condition Walze]
-    gain = 1
-    lags = 1000 s
-    dead time = 10 s
-    """
   too_weak: Str = """
     Folie dünn fails on peak deviation.
     Karton schwer fails on peak deviation, swing back, recovery time.

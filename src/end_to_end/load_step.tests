@@ -113,32 +113,58 @@ test "a condition's own load step, a pure dead time and an unstable loop" with s
   })
 }
 
+// With a Kp just below 1, this loop is stable but rings on and on.
+const pure_dead_time: Str = """
+  [controller]
+  form = parallel
+  Kp = 0 to 1 step 0,000001
+  Ki = 0 to 1 step 0,01 /s
+  [requirements]
+  peak sensitivity = 1000000
+  noise gain = 1
+  [condition A]
+  gain = 1
+  lags = none
+  dead time = 1 s
+  """
+
+fn check_ringing_loop(limits: [Str]) -> CommandResult {
+  input = with_disturbance(pure_dead_time, limits, load_step: "1", tolerance: "0,1")
+  run_command("check - 0,99999 0,01", input: input)
+}
+
 test "a response that can't be followed is inconclusive, and fails every stated limit"
     with scenarios {
-  input = """
-    [controller]
-    form = parallel
-    Kp = 0 to 1 step 0,000001
-    Ki = 0 to 1 step 0,01 /s
-    [condition A]
-    gain = 1
-    lags = none
-    dead time = 1 s
-    [disturbance]
-    load step = 1
-    tolerance = 0,1
-    [requirements]
-    peak sensitivity = 1000000
-    noise gain = 1
-
-    """
   with_tool(() => {
-    shown =
-      run_command("check - 0,99999 0,01", input: input + "swing back = 100\nrecovery time = 999 h")
+    shown = check_ringing_loop(["swing back = 100", "recovery time = 999 h"])
     expect shown.exit_code == 1
       and shown.stdout.ends_with("A fails on swing back, recovery time.\n")
     expect shown.stdout.contains("1 %    inconclusive  inconclusive   inconclusive\n")
-    expect run_command("check - 0,99999 0,01", input: input).exit_code == 0
+    expect check_ringing_loop([]).exit_code == 0
+  })
+}
+
+test "an inconclusive response still has its margins shown" with scenarios {
+  expected = """
+    These settings FAIL:
+      Kp = 0,999990
+      Ki = 0,01 /s
+
+    condition   loop    gain margin  phase margin  peak sensitivity
+    (required)  stable            -             -        <= 1000000
+    A           stable         1,00         51,6°          > 100,00
+
+    condition   load step  peak deviation    swing back  recovery time
+    (required)          -               -      <= 100 %              -
+    A                 1 %    inconclusive  inconclusive   inconclusive
+
+    The noise gain is 1,0000, within the limit of 1.
+    A fails on swing back.
+
+    """
+  with_tool(() => {
+    expect check_ringing_loop(["swing back = 100"])
+      == CommandResult { exit_code: 1, stdout: expected }
   })
 }
 

@@ -54,6 +54,44 @@ test "check fails settings that are unstable, inconclusive or noisy" with scenar
   })
 }
 
+test "an inconclusive stability count fails, and shows no margins" with scenarios {
+  input = """
+    [controller]
+    form = parallel
+    Kp = 0 to 10 step 0,01
+    Ki = 0 to 10 step 0,01 /s
+    [requirements]
+    peak sensitivity = 2
+    noise gain = 1
+    [condition Band]
+    gain = 4
+    lags = none
+    dead time = 0,5 s
+    [condition Vlies]
+    gain = 1,2
+    lags = 1,5 s
+    dead time = 0,2 s
+    """
+  expected = """
+    These settings FAIL:
+      Kp = 0,30
+      Ki = 0,20 /s
+
+    condition   loop          gain margin  phase margin  peak sensitivity
+    (required)  stable                  -             -              <= 2
+    Band        inconclusive            -             -                 -
+    Vlies       stable              32,72         87,2°              1,05
+
+    The noise gain is 0,3000, within the limit of 1.
+    Band has an inconclusive stability count, which counts as a failure.
+
+    """
+  with_tool(() => {
+    expect run_command("check - 0,3 0,2", input: input)
+      == CommandResult { exit_code: 1, stdout: expected }
+  })
+}
+
 test "tune prints the settings, the margins and the limiting condition" with scenarios {
   expected = """
     Recommended settings:

@@ -13,6 +13,70 @@ test "figures beyond the usual scale" with scenarios {
   })
 }
 
+const winder: Str = """
+  [controller]
+  form = parallel
+  Kp = 0.001 to 10 step 0.001
+  Ki = 0.001 to 10 step 0.001 /s
+  [requirements]
+  gain margin = 2.5
+  phase margin = 55
+  noise gain = 0.5
+  [condition PE film]
+  gain = 4.5
+  lags = 1.6 s, 0.08 s
+  dead time = 0.06 s
+  [condition aluminium foil]
+  gain = 18
+  lags = 0.9 s, 0.08 s
+  dead time = 0.04 s
+  """
+
+test "a gain margin above 100 is shown as beyond the scale" with scenarios {
+  expected = """
+    These settings pass:
+      Kp = 0.040
+      Ki = 0.050 /s
+      The form is parallel, and the output must fall as the measurement rises.
+
+    condition       loop    gain margin  phase margin  peak sensitivity
+    (required)      stable       >= 2.5        >= 55°                 -
+    PE film         stable     > 100.00         79.0°              1.09
+    aluminium foil  stable        33.15         80.8°              1.09
+
+    The noise gain is 0.0400, within the limit of 0.5.
+
+    Limiting condition: aluminium foil
+      With 127.4 % more integral action, it fails on phase margin.
+
+    """
+  with_tool(() => {
+    expect run_command("check - 0.04 0.05", input: winder) == CommandResult { stdout: expected }
+  })
+}
+
+test "a gain margin that keeps a required one above 100 is shown as that" with scenarios {
+  input = winder.replace("gain margin = 2.5", "gain margin = 150").replace(".", ",")
+  expected = """
+    These settings FAIL:
+      Kp = 0,024
+      Ki = 0,020 /s
+
+    condition       loop    gain margin  phase margin  peak sensitivity
+    (required)      stable       >= 150        >= 55°                 -
+    PE film         stable          150         87,2°              1,03
+    aluminium foil  stable        57,39         92,9°              1,05
+
+    The noise gain is 0,0240, within the limit of 0,5.
+    aluminium foil fails on gain margin.
+
+    """
+  with_tool(() => {
+    expect run_command("check - 0,024 0,02", input: input)
+      == CommandResult { exit_code: 1, stdout: expected }
+  })
+}
+
 test "a figure that passes isn't rounded past its margin or limit" with scenarios {
   var input = Text(oven_load)
   for (before, after) in [
