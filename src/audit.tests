@@ -1,6 +1,6 @@
 // Reads a report as a technician would, and holds it against the model. Like the sheets, it may not
 // call the program.
-import ./model { Figures, boundary, sampled_count, sampled_margins }
+import ./model { Margins, boundary, sampled_count, sampled_margins }
 import ./sheets { Knob, Pid, Product, Sheet, margin_labels, millionths, real }
 import ./stepped { Record }
 
@@ -32,11 +32,11 @@ pub fn printed_values(sheet: Sheet, report: Str) -> List<Int> {
 }
 
 // By what share each required margin is kept. It's negative if the margin is missed.
-fn Sheet.reserves(self, figures: Figures) -> [F64?; 3] {
+fn Sheet.reserves(self, sampled: Margins) -> [F64?; 3] {
   [
-    @margins[0].map(least => figures.gain_margin / real(least) - 1.0),
-    @margins[1].map(least => figures.phase_margin / real(least) - 1.0),
-    @margins[2].map(most => real(most) / figures.sensitivity - 1.0),
+    @margins[0].map(least => sampled.gain_margin / real(least) - 1.0),
+    @margins[1].map(least => sampled.phase_margin / real(least) - 1.0),
+    @margins[2].map(most => real(most) / sampled.sensitivity - 1.0),
   ]
 }
 
@@ -88,13 +88,13 @@ fn expect_row(sheet: Sheet, pid: Pid, product: Product, row: Str) {
   }
 
   expect cells.size == 4 and cells[0] == "stable"
-  figures = sampled_margins(pid, product.process())
+  sampled = sampled_margins(pid, product.process())
   shown = cells[1..].map(cell => sheet.read_number(cell.trim_prefix(">")))
-  expect cells[1].starts_with(">") == (figures.gain_margin > 100.0)
-  expect cells[3].starts_with(">") == (figures.sensitivity > 100.0)
-  expect_safe_rounding(min(figures.gain_margin, 100.0) - shown[0], 0.01)
-  expect_safe_rounding(figures.phase_margin - shown[1], 0.1)
-  expect_safe_rounding(shown[2] - min(figures.sensitivity, 100.0), 0.01)
+  expect cells[1].starts_with(">") == (sampled.gain_margin > 100.0)
+  expect cells[3].starts_with(">") == (sampled.sensitivity > 100.0)
+  expect_safe_rounding(min(sampled.gain_margin, 100.0) - shown[0], 0.01)
+  expect_safe_rounding(sampled.phase_margin - shown[1], 0.1)
+  expect_safe_rounding(shown[2] - min(sampled.sensitivity, 100.0), 0.01)
 }
 
 fn expect_requirements(sheet: Sheet, row: Str) {
@@ -191,7 +191,7 @@ fn expect_obstacle(sheet: Sheet, values: [Int], at: Size, report: Str) {
   }
 }
 
-pub fn expect_limits(sheet: Sheet, values: [Int], report: Str) {
+pub fn expect_obstacles(sheet: Sheet, values: [Int], report: Str) {
   expect_limiting_condition(sheet, sheet.pid(values), report)
   for at in 0..values.size { expect_obstacle(sheet, values, at, report) }
 }

@@ -3,18 +3,20 @@ fn mean(row: [F64], weights: [F64]) -> F64 {
 }
 
 test "two excesses that cover both samples may or may not leave a gap between them" {
-  weights = gap([[1.0, -3.0], [-3.0, 1.0]], 2) else panic("both are -1 in the middle")
+  weights = likeliest_weights([[1.0, -3.0], [-3.0, 1.0]], 2) else panic("both are -1 in the middle")
   expect weights.all(weight => weight.is_near(0.5, 1e-9))
-  expect gap([[3.0, -1.0], [-1.0, 3.0]], 2) is none
+  expect likeliest_weights([[3.0, -1.0], [-1.0, 3.0]], 2) is none
 }
 
-test "a gap of just one point counts" { expect gap([[1.0, -1.0], [-2.0, 2.0]], 2) is not none }
+test "a gap of just one point counts" {
+  expect likeliest_weights([[1.0, -1.0], [-2.0, 2.0]], 2) is not none
+}
 
 test "a gap is real, and there's none only if no weights on a grid make one" (
   drawn: List<[i8; 3]>,
 ) {
   rows = drawn.map(row => row.map(value => F64(value)))
-  if gap(rows, 3) is some(weights) {
+  if likeliest_weights(rows, 3) is some(weights) {
     expect weights.sum().is_near(1.0, 1e-9) and weights.all(weight => weight > -1e-9)
     expect rows.all(row => mean(row, weights) < 1e-6)
     return

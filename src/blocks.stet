@@ -1,7 +1,7 @@
 // Blocks of settings, for a search that rules out many at a time and halves the rest.
 import ./controller { Controller, Settings, Transfer }
 import ./dial { Dial, Value }
-import ./response { Loop, Process }
+import ./frequency_response { Loop, Process }
 
 // The gain of a pure dead time never falls, so its frequencies have to end somewhere.
 const max_frequencies = 60
@@ -25,8 +25,8 @@ fn middle_of(part: Dial) -> Value {
   part.value_at(position.round().to_int_clamped(1, part.last_position() - 1))
 }
 
-// About how far any one setting moves the response from the center's, as a share of the gain or in
-// radians of phase.
+// About how far any one setting moves the frequency response from the center's, as a share of the
+// gain or in radians of phase.
 pub fn Block.reach(self) -> F64 { @reaches().max() else panic("there are three parts") }
 
 fn Block.reaches(self) -> [F64; 3] {

@@ -1,5 +1,5 @@
 // The three figures of a loop's response to a load step.
-import ./response { Loop }
+import ./frequency_response { Loop }
 import ./symptom { Kind, Symptom }
 import ./transient { Piece, Trace }
 

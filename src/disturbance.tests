@@ -1,9 +1,9 @@
 import math
 import random
 import ./controller { Transfer }
+import ./frequency_response { Process }
 import ./model { spread }
 import ./nyquist
-import ./response { Process }
 import ./samples { machine_from, settings_from }
 import ./sheets { Convention, Sheet }
 import ./stepped

@@ -69,13 +69,13 @@ fn stepped(symbol: Symbol, first: Int, highest: Number, steps: Int) -> Entry {
 pub fn fitted_to(take machine: Machine, settings: Settings) -> Machine? {
   transfer = machine.controller.transfer(settings)
   if machine.conditions.any(each => sampled_count(transfer, each.process) != 0) { return none }
-  figures = machine.conditions.map(each => sampled_margins(transfer, each.process))
+  sampled = machine.conditions.map(each => sampled_margins(transfer, each.process))
   machine.max_noise_gain = transfer.noise_gain() * 1.001
   for edit required in machine.margins {
     required.value = match required.margin {
-      :gain => (try figures.map(each => min(each.gain_margin, 100.0)).min()).pow(0.999)
-      :phase => (try figures.map(each => each.phase_margin).min()) * 0.999
-      :sensitivity => (try figures.map(each => each.sensitivity).max()) * 1.001
+      :gain => (try sampled.map(each => min(each.gain_margin, 100.0)).min()).pow(0.999)
+      :phase => (try sampled.map(each => each.phase_margin).min()) * 0.999
+      :sensitivity => (try sampled.map(each => each.sensitivity).max()) * 1.001
     }
   }
 

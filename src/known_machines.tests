@@ -5,10 +5,10 @@ import ./machine { Machine }
 import ./machine_file
 import ./margins { Required }
 import ./model { Drawn }
+import ./number { Number }
 import ./samples { condition, entry, pi_machine }
 import ./search { strength_found, strongest }
 import ./verdict
-import ./number { Number }
 
 // The lines of each section are separated by semicolons.
 fn machine_of(controller: Str, requirements: Str, conditions: [Str]) -> Machine {

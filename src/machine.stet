@@ -1,9 +1,9 @@
 // All that a technician says about one control loop of a machine.
 import ./controller { Controller, Transfer }
 import ./disturbance { Allowed, Load }
+import ./frequency_response { Loop, Process }
 import ./margins { Required }
 import ./number { Mark }
-import ./response { Loop, Process }
 
 // A condition's own load step takes the place of the common one.
 pub data Condition { name: Text, process: Process, load_step: F64? = none }
@@ -27,11 +27,11 @@ pub fn Disturbance.load_in(self, condition: Condition) -> Load {
   Load { ..@load, step: condition.load_step else @load.step }
 }
 
-pub fn Machine.limits(self) -> [Allowed] {
+pub fn Machine.load_limits(self) -> [Allowed] {
   if @disturbance is some(given) { given.limits } else { [] }
 }
 
-pub fn Machine.without_limits(self) -> Machine { Machine { ..self, disturbance: none } }
+pub fn Machine.without_disturbance(self) -> Machine { Machine { ..self, disturbance: none } }
 
 // The limits that a condition's response exceeds. Its loop has to be stable.
 pub fn Machine.exceeded_in(self, condition: Condition, controller: Transfer) -> List<Allowed> {

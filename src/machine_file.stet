@@ -1,12 +1,12 @@
 // Reads a machine's file. README.md describes the format.
 import ./controller_section
 import ./disturbance { Allowed, Figure, Load }
+import ./frequency_response { Process }
 import ./machine { Condition, Disturbance, Machine }
 import ./margins { Margin, Required }
 import ./noise
 import ./number { Mark }
 import ./quantities
-import ./response { Process }
 import ./sections { Field, Mistake, Section }
 
 fn read_margin(field: Field, margin: Margin) -> Required {
@@ -229,7 +229,10 @@ pub fn parse(bytes: [u8]) -> Machine {
 
   // And every limit.
   claim if succeeds {
-    identical(result.limits(), read_limits(need_section(sections.parse(bytes), "requirements")))
+    identical(
+      result.load_limits(),
+      read_limits(need_section(sections.parse(bytes), "requirements")),
+    )
   }
 
   claim if succeeds { noise.is_readable(result.controller) }

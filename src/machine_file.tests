@@ -181,7 +181,7 @@ test "at no frequency is noise amplified by more than the noise gain and the int
   for byte in 0..=255 {
     omega = spread(u8(byte), 1e-6, 1e6)
     allowed = transfer.noise_gain() + transfer.i / omega
-    expect pid.response(omega).length() <= allowed * (1.0 + 1e-9)
+    expect pid.at_frequency(omega).length() <= allowed * (1.0 + 1e-9)
   }
 }
 

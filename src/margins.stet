@@ -1,6 +1,6 @@
 // The three stability margins: whether a loop keeps one, and how large it is.
+import ./frequency_response { Loop }
 import ./nyquist { Zone }
-import ./response { Loop }
 
 // A margin is measured between `worst` and `best`, to `places` decimal places.
 pub table Margin | label: Str         | unit: Str | worst: F64 | best: F64 | places: Size {

@@ -1,8 +1,8 @@
 // Plain textbook formulas for the tests to compare with. They share no arithmetic with the program.
 import math
 import ./controller { Transfer }
+import ./frequency_response { Process }
 import ./number { Number }
-import ./response { Process }
 
 pub data Complex { re: F64, im: F64 = 0.0 }
 
@@ -79,17 +79,17 @@ pub fn Drawn.controller(self) -> Transfer {
 }
 
 // A controller's frequency response, in percent of output for each unit of the measurement.
-pub trait Response { response(self, omega: F64) -> Complex }
+pub trait FrequencyResponse { at_frequency(self, omega: F64) -> Complex }
 
-pub Transfer is Response {
-  fn response(self, omega: F64) -> Complex {
+pub Transfer is FrequencyResponse {
+  fn at_frequency(self, omega: F64) -> Complex {
     Complex { re: @p, im: @d * omega - @i / omega }.over(Complex { re: 1.0, im: @filter * omega })
   }
 }
 
-pub fn open_loop(controller: any Response, process: Process, omega: F64) -> Complex {
+pub fn open_loop(controller: any FrequencyResponse, process: Process, omega: F64) -> Complex {
   delay = process.dead_time * omega
-  var value = controller.response(omega).times(Complex {
+  var value = controller.at_frequency(omega).times(Complex {
     re: process.gain * delay.cos_full_range(),
     im: -process.gain * delay.sin_full_range(),
   })
@@ -138,7 +138,7 @@ fn is_circling(process: Process, omega: F64) -> Bool { process.dead_time * omega
 data Point { omega: F64, value: Complex }
 
 // Samples the curve, closely wherever it could bear on the count or on a margin.
-fn points(controller: any Response, process: Process) -> List<Point> {
+fn points(controller: any FrequencyResponse, process: Process) -> List<Point> {
   var all = List<Point>(), omega = lowest
   while omega < highest {
     value = open_loop(controller, process, omega)
@@ -160,7 +160,12 @@ fn points(controller: any Response, process: Process) -> List<Point> {
 fn Complex.from_critical_point(self) -> Complex { @plus(Complex { re: 1.0 }) }
 
 // How far 1 + L turns. A large turn is halved, or a straight line could pass -1 on the wrong side.
-fn turn_between(controller: any Response, process: Process, low: Point, high: Point) -> F64 {
+fn turn_between(
+  controller: any FrequencyResponse,
+  process: Process,
+  low: Point,
+  high: Point,
+) -> F64 {
   change = high.value.from_critical_point().over(low.value.from_critical_point())
   angle = change.im.atan2(change.re)
   if angle.abs() < 0.5 or max(low.value.length(), high.value.length()) < 1.0 { return angle }
@@ -171,7 +176,7 @@ fn turn_between(controller: any Response, process: Process, low: Point, high: Po
 
 // Counts unstable poles by adding up the angle of 1 + L over many samples. Returns none if the gain
 // never falls below 1 by more than rounding, since the curve then goes around -1 forever.
-pub fn sampled_count(controller: any Response, process: Process) -> Int? {
+pub fn sampled_count(controller: any FrequencyResponse, process: Process) -> Int? {
   if open_loop(controller, process, highest).length() > 1.0 - 1e-11 { return none }
   all = points(controller, process)
   first = all[0].value.from_critical_point()
@@ -201,11 +206,11 @@ fn least(from: F64, to: F64, value_at: fn(F64) -> F64) -> F64 {
   value_at(boundary(from, to, omega => value_at(omega + nudge) < value_at(omega)))
 }
 
-pub data Figures { gain_margin: F64, phase_margin: F64, sensitivity: F64 }
+pub data Margins { gain_margin: F64, phase_margin: F64, sensitivity: F64 }
 
 // Reads a stable loop's margins off many samples, and closes in on each crossing and each peak.
-pub fn sampled_margins(controller: any Response, process: Process) -> Figures {
-  var found = Figures { gain_margin: F64.infinity(), phase_margin: 180.0, sensitivity: 1.0 }
+pub fn sampled_margins(controller: any FrequencyResponse, process: Process) -> Margins {
+  var found = Margins { gain_margin: F64.infinity(), phase_margin: 180.0, sensitivity: 1.0 }
   all = points(controller, process)
   distances = all.map(point => point.value.from_critical_point().length())
   for at in 1..all.size - 1 {
@@ -249,18 +254,18 @@ test "the model gives the known margins of a delayed integrator, at any pace" {
   time = each(0.001, 1.0, 3600.0)
   controller = Transfer { p: 5.0, i: 0.5 / time, d: 0.0, filter: 0.0 }
   process = Process { gain: 1.0, lags: [10.0 * time], dead_time: time }
-  figures = sampled_margins(controller, process)
+  sampled = sampled_margins(controller, process)
   expect sampled_count(controller, process) == 0
-  expect figures.gain_margin.is_near(math.pi, 1e-9)
-  expect figures.phase_margin.is_near(90.0 - 0.5.to_degrees(), 1e-9)
-  expect figures.sensitivity.is_near(1.5905, 1e-4)
+  expect sampled.gain_margin.is_near(math.pi, 1e-9)
+  expect sampled.phase_margin.is_near(90.0 - 0.5.to_degrees(), 1e-9)
+  expect sampled.sensitivity.is_near(1.5905, 1e-4)
 }
 
 test "the model sees a pure dead time's gain at the highest frequencies" {
   controller = Transfer { p: 0.1, i: 0.001, d: 0.0008, filter: 0.001 }
   process = Process { gain: 1.0, lags: [], dead_time: 100.0 }
-  figures = sampled_margins(controller, process)
-  expect figures.gain_margin.is_near(1.25, 1e-9) and figures.sensitivity.is_near(5.0, 1e-9)
+  sampled = sampled_margins(controller, process)
+  expect sampled.gain_margin.is_near(1.25, 1e-9) and sampled.sensitivity.is_near(5.0, 1e-9)
   expect sampled_count(controller, process) == 0
   expect sampled_count(controller, Process { ..process, gain: 1.3 }) is none
 }

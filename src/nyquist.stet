@@ -1,7 +1,7 @@
 // Follows the Nyquist curve over all frequencies, to count the closed loop's unstable poles and to
 // show that the curve keeps its margins from the critical point, -1.
 import math { pi, tau }
-import ./response { Bounds, Loop, Sample }
+import ./frequency_response { Bounds, Loop, Sample }
 
 // The area around -1 that the curve has to stay out of. By default it's just that point.
 pub data Zone {
@@ -19,7 +19,7 @@ const max_bands = 50_000
 const max_omega = 1e40
 
 // The angle between the negative real axis and the nearest of these phases.
-pub fn gap(min_phase: F64, max_phase: F64) -> F64 {
+pub fn angle_from_axis(min_phase: F64, max_phase: F64) -> F64 {
   axis_below = ((max_phase + pi) / tau).floor() * tau - pi
   if min_phase <= axis_below { return 0.0 }
   min(min_phase - axis_below, axis_below + tau - max_phase)
@@ -43,7 +43,7 @@ pub fn Zone.scaled(self, share: F64) -> Zone {
 fn Zone.is_missed_by(self, band: Bounds) -> Bool {
   if band.max_gain < @min_gain() or band.min_gain > @max_gain() { return true }
 
-  angle = gap(band.min_phase, band.max_phase)
+  angle = angle_from_axis(band.min_phase, band.max_phase)
   (angle > 0.0 or band.max_gain < 1.0 / @gain_factor or band.min_gain > @gain_factor)
     and (angle > @angle or band.max_gain < 1.0 or band.min_gain > 1.0)
     and (@radius == 0.0 or distance(band.min_gain, band.max_gain, angle) > @radius)
@@ -57,7 +57,7 @@ fn turns(sample: Sample) -> F64 { ((pi - sample.phase()) / tau).floor() }
 fn Zone.is_hit_by(self, band: Bounds, low: Sample, high: Sample) -> Bool {
   crosses_axis = turns(low) != turns(high)
   crosses_circle = (low.gain() > 1.0) != (high.gain() > 1.0)
-  angle = gap(high.phase(), high.phase())
+  angle = angle_from_axis(high.phase(), high.phase())
   (crosses_axis and 1.0 / @gain_factor < band.min_gain and band.max_gain < @gain_factor)
     or (crosses_circle and angle + band.max_phase - band.min_phase < @angle)
     or distance(high.gain(), high.gain(), angle) < @radius

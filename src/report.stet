@@ -4,12 +4,12 @@ import unicode
 import ./cautious { Percent }
 import ./controller { Settings, Transfer }
 import ./disturbance { Figure, Load }
-import ./limits
+import ./frequency_response { Loop }
 import ./machine { Condition, Disturbance, Machine }
 import ./margins { Margin }
 import ./number { Mark }
 import ./nyquist
-import ./response { Loop }
+import ./obstacles
 import ./search
 import ./verdict { Approved, Fault }
 
@@ -118,7 +118,7 @@ fn margins_table(machine: Machine, transfer: Transfer) -> Text {
 }
 
 fn allowed_cell(machine: Machine, figure: Figure) -> Text {
-  allowed = machine.limits().first_where(each => each.figure == figure) else return "-"
+  allowed = machine.load_limits().first_where(each => each.figure == figure) else return "-"
   "<= {as_given(allowed.value, machine.mark)}{figure.unit}"
 }
 
@@ -134,7 +134,7 @@ fn figure_cells(machine: Machine, circuit: Loop, load: Load) -> List<Text> {
       three_digits(value, mark)
     }
 
-    if machine.limits().first_where(each => each.figure == figure) is some(allowed)
+    if machine.load_limits().first_where(each => each.figure == figure) is some(allowed)
         and stand_in(shown, allowed.value, mark, is_upper: true) is some(digits)
         and value <= allowed.value {
       return "{digits}{figure.unit}"
@@ -197,14 +197,14 @@ fn evaluation(machine: Machine, settings: Settings) -> Text {
   text + noise_line(machine, transfer) + failure_lines(machine, transfer).join("")
 }
 
-fn limit_lines(approved: Approved) -> Text {
+fn obstacle_lines(approved: Approved) -> Text {
   machine = approved.machine
-  limit = limits.limiting_condition(approved)
-  percent = rounded((limit.growth * 1000.0).ceil() / 10.0, 1, machine.mark)
-  var lines = "Limiting condition: {name_of(limit.failure.condition)}\n"
-  lines.add("  With {percent} % more integral action, it {describe(limit.failure.fault)}.\n")
+  limiting = obstacles.limiting_condition(approved)
+  percent = rounded((limiting.growth * 1000.0).ceil() / 10.0, 1, machine.mark)
+  var lines = "Limiting condition: {name_of(limiting.failure.condition)}\n"
+  lines.add("  With {percent} % more integral action, it {describe(limiting.failure.fault)}.\n")
   for position, entry in machine.controller.entries() {
-    obstacle = limits.obstacle(approved, position) else continue
+    obstacle = obstacles.obstacle(approved, position) else continue
     reason = match obstacle {
       :end_of_range => "it's out of range"
       :noise => "the noise gain is above its limit"
@@ -221,7 +221,7 @@ fn limit_lines(approved: Approved) -> Text {
 fn approval(heading: Str, approved: Approved) -> Text {
   (machine, settings) = (approved.machine, approved.settings)
   "{heading}\n{settings_lines(machine, settings)}{action_line(machine)}\n"
-    + "{evaluation(machine, settings)}\n{limit_lines(approved)}"
+    + "{evaluation(machine, settings)}\n{obstacle_lines(approved)}"
 }
 
 pub fn passed(approved: Approved) -> Text { approval("These settings pass:", approved) }
@@ -258,8 +258,8 @@ pub fn cautious_start(full: Approved, start: Approved?, percent: Percent) -> Tex
 
 // It shows no settings, so that none can be copied by mistake.
 pub fn nothing_found(machine: Machine) -> Text {
-  if not machine.limits().is_empty() {
-    unlimited = machine.without_limits()
+  if not machine.load_limits().is_empty() {
+    unlimited = machine.without_disturbance()
     if search.strongest(unlimited) is some(strongest) {
       return "No settings were found that pass. This is how the strongest settings that keep the margins and the noise limit do:\n\n"
         + evaluation(machine, strongest.settings)

@@ -1,10 +1,10 @@
 // Machines and settings for the tests of several modules.
 import ./controller { Controller, Entry, Settings, Symbol }
 import ./dial { Dial, Step, Value }
+import ./frequency_response { Process }
 import ./machine { Condition, Machine }
 import ./machine_file
 import ./margins { Required }
-import ./response { Process }
 import ./sheets { Sheet }
 import ./typed_settings
 

@@ -1,8 +1,8 @@
 // Finds the symptoms of a loop's margins, by walking along its Nyquist curve. Unlike a sweep, this
 // can overlook one.
 import math { pi, tau }
+import ./frequency_response { Loop, Sample }
 import ./nyquist { Zone }
-import ./response { Loop, Sample }
 import ./symptom { Kind, Symptom }
 
 // From one sample to the next, the frequency grows by at most this share, and the phase changes by
@@ -164,7 +164,7 @@ fn symptoms_along(circuit: Loop, samples: [Sample], zone: Zone, sign: F64) -> Li
       samples,
       (:circle_crossing, :circle_graze),
       at => at.gain() - 1.0,
-      at => zone.angle - sign * nyquist.gap(at.phase(), at.phase()),
+      at => zone.angle - sign * nyquist.angle_from_axis(at.phase(), at.phase()),
     )
   }
 

@@ -122,7 +122,7 @@ fn Search.explore(edit self, block: Block) -> Evidence? {
   }
 
   // What stops the likeliest settings may rule out the rest too.
-  while blend.gap(evidence.floors, samples.size) is some(weights) {
+  while blend.likeliest_weights(evidence.floors, samples.size) is some(weights) {
     likeliest = block.mixed(weights)
     trial = @trials.worst_failed(likeliest) else {
       @climb(likeliest)

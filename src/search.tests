@@ -38,13 +38,13 @@ test "on long dials, the answer is safe by the model and can't be beaten" (drawn
 
   for each in machine.conditions {
     expect sampled_count(transfer, each.process) == 0
-    figures = sampled_margins(transfer, each.process)
+    sampled = sampled_margins(transfer, each.process)
     for required in machine.margins {
       // The tolerances are for the model's own error.
       expect match required.margin {
-        :gain => figures.gain_margin > required.value - 1e-6
-        :phase => figures.phase_margin > required.value - 1e-6
-        :sensitivity => figures.sensitivity <= required.value
+        :gain => sampled.gain_margin > required.value - 1e-6
+        :phase => sampled.phase_margin > required.value - 1e-6
+        :sensitivity => sampled.sensitivity <= required.value
       }
     }
   }

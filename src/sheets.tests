@@ -1,8 +1,8 @@
 // Generated machines, as a technician would write them down. What the file's text means is worked
 // out here from README.md alone, so nothing in this file may call the program.
 import random { Rng }
-import ./model { Complex, Response, highest, lowest, spread }
-import ./response { Process }
+import ./frequency_response { Process }
+import ./model { Complex, FrequencyResponse, highest, lowest, spread }
 
 pub table Unit | seconds: F64 {
   ms           | 0.001
@@ -26,8 +26,8 @@ pub data Convention {
 // A PID controller as its manual gives it, with times in seconds.
 pub data Pid { form: Layout, scale: F64, gain: F64, rate: F64, time: F64, filter: F64 }
 
-pub Pid is Response {
-  fn response(self, omega: F64) -> Complex {
+pub Pid is FrequencyResponse {
+  fn at_frequency(self, omega: F64) -> Complex {
     one = Complex { re: 1.0 }
     p = Complex { re: @gain }
     i = Complex { re: 0.0, im: -@rate / omega }
@@ -43,8 +43,10 @@ pub Pid is Response {
   }
 }
 
-// The response's real part leaves out the integral action's ramp.
-pub fn Pid.noise_gain(self) -> F64 { max(@response(highest).length(), @response(lowest).re) }
+// The frequency response's real part leaves out the integral action's ramp.
+pub fn Pid.noise_gain(self) -> F64 {
+  max(@at_frequency(highest).length(), @at_frequency(lowest).re)
+}
 
 // One of the controller's settings. Its numbers are in millionths, and `usual` suits the process.
 pub data Knob { label: Text, unit: Text, from: Int, to: Int, step: Int, usual: F64 }

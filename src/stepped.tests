@@ -1,7 +1,7 @@
 // A slow model of the response to a load step, in many equal steps of time. It takes the controller
 // as its manual gives it, and shares no arithmetic with the program.
+import ./frequency_response { Process }
 import ./model
-import ./response { Process }
 import ./sheets { Pid }
 
 // A signal goes straight from one to the other in a step, and may jump between steps.

@@ -5,7 +5,7 @@
 // the lags, so a piece shows what the measurement will do one dead time later.
 import ./controller { Transfer }
 import ./curve { Curve, term_count }
-import ./response { Loop }
+import ./frequency_response { Loop }
 
 // A piece's roughness may be this share of its size. Its error is far smaller.
 const precision = 1e-6

@@ -1,4 +1,4 @@
-import ./response { Process }
+import ./frequency_response { Process }
 
 fn trace_of(controller: Transfer, gain: F64, lags: [F64], dead_time: F64) -> Trace? {
   process = Process { gain, lags: copy lags, dead_time }

@@ -22,7 +22,7 @@ const max_sweep_error = 1e-4
 const max_slope = 8.0
 
 // The noise limit, or the margins or the limits on the response in the condition at this position.
-pub type Trial = noise | margins(Size) | limits(Size)
+pub type Trial = noise | margins(Size) | load_step(Size)
 
 pub type Trials {
   machine: read Machine,
@@ -65,7 +65,7 @@ fn Trials.examine(self, trial: Trial, settings: Settings) -> List<Symptom> {
       zone = Zone { ..@zone, radius: @zone.radius + @clearance }
       scan.symptoms(@machine.conditions[at].under(transfer), zone)
     }
-    :limits(at) => {
+    :load_step(at) => {
       given = @machine.disturbance else panic("limits are only tried if there are some")
       circuit = @machine.conditions[at].under(transfer)
       if nyquist.sweep(circuit, @zone.scaled(least_margin_share)) != 0 { return [symptom.failure] }
@@ -96,7 +96,10 @@ pub fn Trials.courses(edit self, trial: Trial, block: Block) -> List<List<F64>>?
 // The quicker ones come first.
 fn Trials.all(self) -> List<Trial> {
   var all = [Trial.noise] + @prime_suspects().map(at => Trial.margins(at))
-  if not @machine.limits().is_empty() { all += @prime_suspects().map(at => Trial.limits(at)) }
+  if not @machine.load_limits().is_empty() {
+    all += @prime_suspects().map(at => Trial.load_step(at))
+  }
+
   all
 }
 
@@ -104,7 +107,7 @@ fn Trials.all(self) -> List<Trial> {
 pub fn Trials.any_failed(edit self, settings: Settings) -> Trial? {
   for trial in @all() {
     if symptom.worst_excess(@symptoms(trial, settings)) > 0.0 {
-      if trial is :margins(at) | :limits(at) { @accuse(at) }
+      if trial is :margins(at) | :load_step(at) { @accuse(at) }
       return trial
     }
   }

@@ -1,10 +1,10 @@
 // The final check. Settings can be recommended only as an Approved, which only this module makes.
 import ./controller { Settings, Transfer }
 import ./disturbance { Allowed, Load }
+import ./frequency_response { Loop }
 import ./machine { Condition, Machine }
 import ./margins { Required }
 import ./nyquist
-import ./response { Loop }
 
 pub type Fault = unstable(poles: Int) | inconclusive | short_of(List<Required>, List<Allowed>)
 

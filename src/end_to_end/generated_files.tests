@@ -26,7 +26,7 @@ test "what check says of a generated file is true by the model" (convention: Con
     audit.expect_evaluation(sheet, values, ran.stdout)
     if has_passed {
       audit.expect_action(sheet, ran.stdout)
-      audit.expect_limits(sheet, values, ran.stdout)
+      audit.expect_obstacles(sheet, values, ran.stdout)
     }
   })
 }
@@ -48,7 +48,7 @@ test "what tune prints for a generated file is safe by the model" (
     audit.expect_evaluation(sheet, values, ran.stdout)
     if has_passed {
       audit.expect_action(sheet, ran.stdout)
-      audit.expect_limits(sheet, values, ran.stdout)
+      audit.expect_obstacles(sheet, values, ran.stdout)
     } else {
       expect not ran.stdout.contains(" = ")
     }

@@ -13,16 +13,16 @@ test "the limiting condition is the one that fails first, wherever it's listed" 
   var conditions = List.filled(3, condition("quick", 1.0, [10.0], 1.0))
   conditions[each(0..3)] = condition("slow", 1.0, [50.0], 1.0)
   machine = pi_machine(conditions)
-  limit = limiting_condition(approved(machine, Settings { proportional: 4, integral: 14 }))
-  expect limit.failure.condition.name == "slow"
-  expect limit.failure.fault == :short_of([machine.margins[1]], [])
+  limiting = limiting_condition(approved(machine, Settings { proportional: 4, integral: 14 }))
+  expect limiting.failure.condition.name == "slow"
+  expect limiting.failure.fault == :short_of([machine.margins[1]], [])
 }
 
 test "in a tie, the limiting condition is the first in the file" {
   names = each(["a", "b"], ["b", "a"])
   machine = pi_machine(names.map(name => condition(name, 1.0, [50.0], 1.0)))
-  limit = limiting_condition(approved(machine, Settings { proportional: 4, integral: 14 }))
-  expect limit.failure.condition.name == names[0]
+  limiting = limiting_condition(approved(machine, Settings { proportional: 4, integral: 14 }))
+  expect limiting.failure.condition.name == names[0]
 }
 
 test "the growth is where the margin runs out" {
@@ -33,8 +33,8 @@ test "the growth is where the margin runs out" {
     Required { margin: :gain, value: 2.0 },
     Required { margin: :phase, value: 60.0 },
   ]
-  limit = limiting_condition(approved(machine, Settings { proportional: 1, integral: 1 }))
-  expect limit.growth.is_near(2.0, 0.001)
+  limiting = limiting_condition(approved(machine, Settings { proportional: 1, integral: 1 }))
+  expect limiting.growth.is_near(2.0, 0.001)
 }
 
 test "what stops each setting" {
@@ -66,13 +66,13 @@ fn dipping_machine(lag: F64, phase_margin: F64) -> Machine {
 
 test "a condition that fails first is limiting, even if it recovers with more integral action" {
   machine = dipping_machine(100.0, 33.5)
-  limit = limiting_condition(approved(machine, Settings {
+  limiting = limiting_condition(approved(machine, Settings {
     proportional: 0.01,
     integral: 1,
     derivative: 10,
   }))
 
-  expect limit.failure.condition.name == "slow"
+  expect limiting.failure.condition.name == "slow"
 }
 
 test "no condition fails with less growth, wherever a margin dips" (bytes: [u8; 2]) {
@@ -85,15 +85,15 @@ test "no condition fails with less growth, wherever a margin dips" (bytes: [u8; 
   // The margin that's required is a little above the bottom of the dip.
   var bottom = 180.0
   for at in 0..growths.size by 10 {
-    if limit_at(start, growths[at]) is not none { break }
+    if limiting_at(start, growths[at]) is not none { break }
     circuit = loose.conditions[1].under(grown(start, growths[at]))
     bottom = min(bottom, margins.measure(circuit, :phase) else panic("the loop is stable"))
   }
 
   machine = dipping_machine(lag, bottom + 0.15)
   tight = approved(machine, settings)
-  limit = limiting_condition(tight)
+  limiting = limiting_condition(tight)
   for growth in growths {
-    if growth < limit.growth * 0.999 { expect limit_at(tight, growth) is none }
+    if growth < limiting.growth * 0.999 { expect limiting_at(tight, growth) is none }
   }
 }

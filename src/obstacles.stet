@@ -10,7 +10,7 @@ const max_stride = 0.02
 pub data Failure { condition: read Condition, fault: Fault }
 
 // The condition that fails first as the integral action grows, here by the share `growth`.
-pub data Limit { failure: Failure, growth: F64 }
+pub data LimitingCondition { failure: Failure, growth: F64 }
 
 pub type Obstacle = end_of_range | noise | failure(Failure)
 
@@ -48,27 +48,30 @@ fn grown(approved: Approved, growth: F64) -> Transfer {
   controller.transfer_of(Terms { ..terms, rate: terms.rate * (1.0 + growth) })
 }
 
-fn limit_at(approved: Approved, growth: F64) -> Limit? {
-  Limit { failure: try first_failure(approved.machine, grown(approved, growth)), growth }
+fn limiting_at(approved: Approved, growth: F64) -> LimitingCondition? {
+  LimitingCondition {
+    failure: try first_failure(approved.machine, grown(approved, growth)),
+    growth,
+  }
 }
 
 // This ignores the entry steps, since one coarse step could make several conditions fail at once.
-pub fn limiting_condition(approved: Approved) -> Limit {
+pub fn limiting_condition(approved: Approved) -> LimitingCondition {
   claim is_first(result.failure, approved.machine, grown(approved, result.growth))
 
   // Enough integral action uses up any phase margin or sensitivity, so this ends.
   var kept = 0.0, missed = 1e-4
-  while limit_at(approved, missed) is none {
+  while limiting_at(approved, missed) is none {
     kept = missed
     missed += min(missed, max_stride * (1.0 + missed))
   }
 
   for _ in 0..12 {
     middle = (kept + missed) / 2.0
-    if limit_at(approved, middle) is none { kept = middle } else { missed = middle }
+    if limiting_at(approved, middle) is none { kept = middle } else { missed = middle }
   }
 
-  limit_at(approved, missed) else panic("a condition has just failed at this growth")
+  limiting_at(approved, missed) else panic("a condition has just failed at this growth")
 }
 
 // What rules out making the setting at this position among the controller's entries one step
