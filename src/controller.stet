@@ -48,6 +48,33 @@ pub spec fn Controller.has_fitting_symbols(self) -> Bool {
     }
 }
 
+// Products and quotients of such numbers stay far from a float's overflow and underflow.
+pub spec fn is_moderate(value: F64) -> Bool { 1e-10 <= value <= 1e13 }
+
+pub spec fn Entry.has_time_unit(self) -> Bool { 0.001 <= @seconds <= 3600.0 }
+
+pub spec fn is_moderate_filter(filter: Filter) -> Bool {
+  match filter {
+    :ratio(value) | :seconds(value) => is_moderate(value)
+  }
+}
+
+// This is true of any controller that's read from a file. Only its derivative can be turned off, so
+// nothing is divided by a band or a time of 0.
+pub spec fn Controller.is_well_formed(self) -> Bool {
+  @proportional.symbol is :kp | :xp
+    and @integral.symbol is :tn | :repeats | :ki
+    and @proportional.dial.lowest > 0
+    and @integral.dial.lowest > 0
+    and @integral.has_time_unit()
+    and (if @span is some(span) { is_moderate(span) })
+    and if @derivative is some(derivative) {
+      derivative.entry.symbol is :tv | :kd
+        and derivative.entry.has_time_unit()
+        and is_moderate_filter(derivative.filter)
+    }
+}
+
 // The numbers that are keyed in. A derivative of 0 turns that action off, and its filter too.
 pub data Settings { proportional: Number, integral: Number, derivative: Number = 0 }
 

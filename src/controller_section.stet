@@ -1,7 +1,6 @@
 // Reads the [controller] section of a machine's file.
 import ./controller { Controller, Derivative, Entry, Filter, Form, Symbol }
 import ./dial { Dial, Step, Value }
-import ./noise
 import ./quantities
 import ./sections { Field, Section }
 
@@ -28,7 +27,7 @@ fn read_unit(field: Field, symbol: Symbol, unit: Str) -> F64 {
 }
 
 spec fn is_usable(entry: Entry) -> Bool {
-  noise.has_time_unit(entry) and (entry.symbol is :tv | :kd or entry.dial.lowest > 0)
+  entry.has_time_unit() and (entry.symbol is :tv | :kd or entry.dial.lowest > 0)
 }
 
 fn read_entry(field: Field, symbol: Symbol) -> Entry {
@@ -76,7 +75,7 @@ fn need_entry(section: Section, symbols: [Symbol]) -> Entry {
 }
 
 fn read_filter(field: Field) -> Filter {
-  claim if succeeds { noise.is_moderate_filter(result) }
+  claim if succeeds { controller.is_moderate_filter(result) }
 
   if field.value.strip_prefix("ratio") is some(ratio) {
     return :ratio(quantities.above(Field { ..field, value: ratio.trim() }, 0))
@@ -95,7 +94,7 @@ fn read_derivative(section: Section, symbol: Symbol) -> Derivative? {
   claim if succeeds and result is some(derivative) {
     derivative.entry.symbol == symbol
       and is_usable(derivative.entry)
-      and noise.is_moderate_filter(derivative.filter)
+      and controller.is_moderate_filter(derivative.filter)
   }
 
   if find_entry(section, [symbol]) is some(entry) {
@@ -107,7 +106,7 @@ fn read_derivative(section: Section, symbol: Symbol) -> Derivative? {
 }
 
 fn read_span(section: Section, proportional: Entry) -> F64? {
-  claim if succeeds and result is some(span) { noise.is_moderate(span) }
+  claim if succeeds and result is some(span) { controller.is_moderate(span) }
 
   is_percent = proportional.unit == "%"
   field = section.find("span") else {
@@ -126,12 +125,7 @@ fn read_span(section: Section, proportional: Entry) -> F64? {
 }
 
 pub fn read_controller(section: Section) -> Controller {
-  // Neither action can be turned off, and nothing is divided by a band or a time of 0.
-  claim if succeeds {
-    result.proportional.dial.lowest > 0 and result.integral.dial.lowest > 0
-  }
-
-  claim if succeeds { noise.is_readable(result) and result.has_fitting_symbols() }
+  claim if succeeds { result.is_well_formed() and result.has_fitting_symbols() }
 
   form_field = section.need("form")
   form = Form.from_name(form_field.value)

@@ -4,7 +4,6 @@ import ./disturbance { Allowed, Figure, Load }
 import ./frequency_response { Process }
 import ./machine { Condition, Disturbance, Machine }
 import ./margins { Margin, Required }
-import ./noise
 import ./number { Mark }
 import ./quantities
 import ./sections { Field, Mistake, Section }
@@ -235,7 +234,7 @@ pub fn parse(bytes: [u8]) -> Machine {
     )
   }
 
-  claim if succeeds { noise.is_readable(result.controller) }
+  claim if succeeds { result.controller.is_well_formed() }
   claim if succeeds { result.controller.has_fitting_symbols() }
 
   all = sections.parse(bytes)

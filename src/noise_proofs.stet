@@ -1,31 +1,7 @@
 // Only proofs. They show that the noise limit bounds the jump that the controller's manual gives,
 // in every form and unit. The program gets that jump another way, from the Transfer.
-import ./controller { Controller, Entry, Filter, Settings, Terms }
+import ./controller { Controller, Settings, Terms, is_moderate }
 import ./verdict { Approved }
-
-pub spec fn is_moderate(value: F64) -> Bool { 1e-10 <= value <= 1e13 }
-pub spec fn has_time_unit(entry: Entry) -> Bool { 0.001 <= entry.seconds <= 3600.0 }
-
-pub spec fn is_moderate_filter(filter: Filter) -> Bool {
-  match filter {
-    :ratio(value) | :seconds(value) => is_moderate(value)
-  }
-}
-
-// What's true of any controller that's read from a file.
-pub spec fn is_readable(controller: Controller) -> Bool {
-  controller.proportional.symbol is :kp | :xp
-    and controller.integral.symbol is :tn | :repeats | :ki
-    and controller.proportional.dial.lowest > 0
-    and controller.integral.dial.lowest > 0
-    and has_time_unit(controller.integral)
-    and (if controller.span is some(span) { is_moderate(span) })
-    and if controller.derivative is some(derivative) {
-      derivative.entry.symbol is :tv | :kd
-        and has_time_unit(derivative.entry)
-        and is_moderate_filter(derivative.filter)
-    }
-}
 
 spec fn gain_of(controller: Controller, settings: Settings) -> F64 {
   keyed = F64(settings.proportional)
@@ -65,7 +41,7 @@ spec fn has_ratio(controller: Controller) -> Bool {
 }
 
 proof fn forms_agree(controller: Controller, terms: Terms) {
-  require is_readable(controller), is_moderate(terms.gain), 1e-14 <= terms.rate <= 1e14
+  require controller.is_well_formed(), is_moderate(terms.gain), 1e-14 <= terms.rate <= 1e14
   require terms.time == 0.0 or (controller.derivative is not none and is_moderate(terms.time))
 
   claim is_near(controller.transfer_of(terms).jump(), jump(controller, terms.gain, terms.time))
@@ -85,7 +61,7 @@ proof fn forms_agree(controller: Controller, terms: Terms) {
 }
 
 proof fn terms_agree(controller: Controller, settings: Settings) {
-  require is_readable(controller), controller.can_enter(settings)
+  require controller.is_well_formed(), controller.can_enter(settings)
 
   spec terms = controller.terms(settings)
   claim identical(terms.gain, gain_of(controller, settings))
@@ -97,7 +73,7 @@ proof fn terms_agree(controller: Controller, settings: Settings) {
 
 // Approved settings never make the output jump by more than the limit, give or take rounding.
 pub proof fn the_limit_bounds_the_jump(approved: Approved) {
-  require is_readable(approved.machine.controller)
+  require approved.machine.controller.is_well_formed()
 
   spec controller = approved.machine.controller
   spec settings = approved.settings
