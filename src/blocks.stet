@@ -1,5 +1,5 @@
 // Blocks of settings, for a search that rules out many at a time and halves the rest.
-import ./controller { Controller, Settings, Transfer }
+import ./controller { Action, Controller, Settings, Transfer }
 import ./dial { Dial, Value }
 import ./frequency_response { Loop, Process }
 
@@ -9,8 +9,18 @@ const max_frequencies = 60
 // Every combination of these parts of the proportional, integral and derivative dials. A part may
 // hold 0 only by itself.
 pub data Block {
-  parts: [Dial; 3],
+  proportional: Dial,
+  integral: Dial,
+  derivative: Dial,
   derivative_effect: F64 = F64.infinity(),  // If it's been measured, it caps that part's reach.
+}
+
+fn Block.part(self, action: Action) -> edit Dial {
+  match action {
+    :proportional => @proportional
+    :integral => @integral
+    :derivative => @derivative
+  }
 }
 
 // How far the logarithm of a part's value can be from that of its center.
@@ -30,17 +40,13 @@ fn middle_of(part: Dial) -> Value {
 pub fn Block.reach(self) -> F64 { @reaches().max() else panic("there are three parts") }
 
 fn Block.reaches(self) -> [F64; 3] {
-  [reach_of(@parts[0]), reach_of(@parts[1]), min(reach_of(@parts[2]), @derivative_effect)]
-}
-
-fn Block.middle(self) -> [Value; 3] {
-  [middle_of(@parts[0]), middle_of(@parts[1]), middle_of(@parts[2])]
+  [reach_of(@proportional), reach_of(@integral), min(reach_of(@derivative), @derivative_effect)]
 }
 
 // The reach that the derivative's part really has, at the frequencies where the loop's gain comes
 // near to `least_gain`. Over most of a long dial, the derivative hardly changes the response.
 pub fn Block.effect_on(self, controller: Controller, process: Process, least_gain: F64) -> F64 {
-  ([proportional, integral, _], part) = (@middle(), @parts[2])
+  (proportional, integral, part) = (middle_of(@proportional), middle_of(@integral), @derivative)
   if part.lowest == part.highest { return 0.0 }
   least = controller.transfer(Settings { proportional, integral, derivative: part.lowest })
   most = controller.transfer(Settings { proportional, integral, derivative: part.highest })
@@ -78,8 +84,8 @@ fn has_gaps(part: Dial) -> Bool { part.last_position() > 2 }
 
 fn Block.combinations(self, values_of: fn(Dial) -> List<Value>) -> List<Settings> {
   var all = List<Settings>()
-  (integrals, derivatives) = (values_of(@parts[1]), values_of(@parts[2]))
-  for proportional in values_of(@parts[0]) {
+  (integrals, derivatives) = (values_of(@integral), values_of(@derivative))
+  for proportional in values_of(@proportional) {
     for integral in integrals {
       for derivative in derivatives { all.push(Settings { proportional, integral, derivative }) }
     }
@@ -93,15 +99,19 @@ pub fn Block.samples(self) -> List<Settings> { @combinations(samples_of) }
 // The settings that are nearest to the samples' mean by ratio, with weights that add up to 1.
 pub fn Block.mixed(self, weights: [F64]) -> Settings {
   samples = @samples()
-  values = List.filled_by(3, k => {
-    part = @parts[k]
+  var mixed = samples[0]
+  for action in Action.all {
     var mean = 1.0
-    for at, weight in weights { mean *= F64(samples[at].values()[k]).pow(weight) }
-    position = (mean - F64(part.lowest)) / F64(part.step)
-    part.value_at(position.round().to_int_clamped(0, part.last_position()))
-  })
+    for at, weight in weights { mean *= F64(samples[at].of(action)).pow(weight) }
+    mixed.of(action) = nearest_to(mean, @part(action))
+  }
 
-  Settings { proportional: values[0], integral: values[1], derivative: values[2] }
+  mixed
+}
+
+fn nearest_to(wanted: F64, part: Dial) -> Value {
+  position = (wanted - F64(part.lowest)) / F64(part.step)
+  part.value_at(position.round().to_int_clamped(0, part.last_position()))
 }
 
 // Takes a smooth quantity's value at each sample, and lowers it by several times as much as the
@@ -109,7 +119,8 @@ pub fn Block.mixed(self, weights: [F64]) -> Settings {
 pub fn Block.lowered(self, values: [F64]) -> List<F64> {
   var lowered = copy values, stride = 1
   reaches = @reaches()
-  for k, part in reverse @parts {
+  for k, action in reverse Action.all {
+    part = @part(action)
     if has_gaps(part) {
       share = (F64(middle_of(part)) / F64(part.lowest)).ln() / (2.0 * reach_of(part))
       for at in 0..values.size {
@@ -136,7 +147,7 @@ fn span_of(values: [F64]) -> F64 {
 // The reach that the derivative's part has, by how it changes these quantities from sample to
 // sample against how the other two parts do.
 pub fn Block.effect_in(self, courses: [List<F64>]) -> F64 {
-  (count, others) = (samples_of(@parts[2]).size, reach_of(@parts[0]) + reach_of(@parts[1]))
+  (count, others) = (samples_of(@derivative).size, reach_of(@proportional) + reach_of(@integral))
   effects = courses.flat_map(course => {
     across = span_of(course.chunks(count).map(line => line[0]))
     course.chunks(count).map(line => {
@@ -159,16 +170,16 @@ pub fn Block.corners(self, controller: Controller) -> List<Transfer> {
 // Cuts the part with the longest reach. The halves of a long part share its middle, and so many of
 // their samples. A block that's all samples has no halves.
 pub fn Block.halves(self) -> List<Block> {
-  if not @parts.any(has_gaps) { return [] }
+  if not Action.all.any(action => has_gaps(@part(action))) { return [] }
   reaches = @reaches()
-  at = [0, 1, 2].find_max_by(k => (reaches[k], @parts[k].last_position()))
+  longest = Action.all.max_by(action => (reaches[Int(action)], @part(action).last_position()))
     else panic("there are three parts")
-  part = @parts[at]
+  part = @part(longest)
   middle = middle_of(part)
   next = if has_gaps(part) { middle } else { middle + part.step }
   [(part.lowest, middle), (next, part.highest)].map(((from, to)) => {
-    var parts = @parts
-    parts[at] = Dial.between(from, to, part.step) else panic("both ends are on the dial")
-    Block { parts }
+    var half = Block { ..self, derivative_effect: F64.infinity() }
+    half.part(longest) = Dial.between(from, to, part.step) else panic("both ends are on the dial")
+    half
   })
 }

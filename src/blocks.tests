@@ -16,7 +16,12 @@ fn singles(block: Block) -> List<(Number, Number, Number)> {
 
 test "halving reaches each of a block's combinations" {
   derivatives = entry(:tv, each(0.5, 9), 9, 0.5).dial
-  block = Block { parts: [entry(:kp, 0.1, 2, 0.1).dial, entry(:tn, 990, 999, 1).dial, derivatives] }
+  block = Block {
+    proportional: entry(:kp, 0.1, 2, 0.1).dial,
+    integral: entry(:tn, 990, 999, 1).dial,
+    derivative: derivatives,
+  }
+
   all = singles(block)
   expect all.size == 20 * 10 * (derivatives.last_position() + 1)
   expect all.first() == (0.1, 990, derivatives.lowest) and all.last() == (2, 999, 9)
@@ -24,28 +29,36 @@ test "halving reaches each of a block's combinations" {
 
 test "the finest steps at the top of a range can be halved too" {
   finest = entry(:kp, 999_999_999.999998, 1_000_000_000, 0.000001).dial
-  expect singles(Block { parts: [finest, finest, entry(:tv, 0, 0, 1).dial] }).size == 9
+  expect singles(Block {
+    proportional: finest,
+    integral: finest,
+    derivative: entry(:tv, 0, 0, 1).dial,
+  }).size == 9
 }
 
 test "a derivative that's far too short or too long to matter isn't halved" {
   var machine = pi_machine([condition("a", 1.0, [100.0, 10.0], 5.0)])
   (from, to, cut) = each(
-    (Value(0.000001), Value(0.001), 0),
-    (Value(1), Value(100), 2),
-    (Value(1_000_000), Value(1_000_000_000), 0),
+    (Value(0.000001), Value(0.001), Action.proportional),
+    (Value(1), Value(100), Action.derivative),
+    (Value(1_000_000), Value(1_000_000_000), Action.proportional),
   )
   derivative = entry(:tv, from, to, 0.000001)
   machine.controller.derivative = Derivative { entry: derivative, filter: :ratio(8.0) }
   var block = Block {
-    parts: [entry(:kp, 1, 2, 0.1).dial, entry(:tn, 100, 100, 1).dial, derivative.dial],
+    proportional: entry(:kp, 1, 2, 0.1).dial,
+    integral: entry(:tn, 100, 100, 1).dial,
+    derivative: derivative.dial,
   }
 
   block.derivative_effect = block.effect_on(machine.controller, machine.conditions[0].process, 0.5)
-  expect block.halves()[0].parts[cut] != block.parts[cut]
+  expect block.halves()[0].part(cut) != block.part(cut)
 }
 
 const uneven = Block {
-  parts: [entry(:kp, 1, 2, 1).dial, entry(:tn, 100, 400, 1).dial, entry(:tv, 0, 0, 1).dial],
+  proportional: entry(:kp, 1, 2, 1).dial,
+  integral: entry(:tn, 100, 400, 1).dial,
+  derivative: entry(:tv, 0, 0, 1).dial,
 }
 
 test "a block's samples are its ends and middles, and are mixed by ratio" {
@@ -69,7 +82,9 @@ test "a dip between samples is no deeper than their lowered values" (lowest_at: 
 
 test "a derivative's effect is judged by the quantity that it changes most" {
   block = Block {
-    parts: [entry(:kp, 1, 2, 1).dial, entry(:tn, 9, 9, 1).dial, entry(:tv, 1, 2, 1).dial],
+    proportional: entry(:kp, 1, 2, 1).dial,
+    integral: entry(:tn, 9, 9, 1).dial,
+    derivative: entry(:tv, 1, 2, 1).dial,
   }
 
   effect = block.effect_in([[0.0, 0.0, 5.0, 5.0], [0.0, 0.01, 1.0, 1.1]])

@@ -8,15 +8,17 @@ pub type Form =
   | series    // P (1 + I/s) (1 + D s)/F
   | parallel  // P + I/s + D s/F
 
+pub type Action = proportional | integral | derivative
+
 // A larger value of an inverse setting gives a weaker action.
-pub table Symbol | label: Str | is_inverse: Bool {
-  kp             | "Kp"       | false
-  xp             | "Xp"       | true
-  tn             | "Tn"       | true
-  repeats        | "repeats"  | false
-  ki             | "Ki"       | false
-  tv             | "Tv"       | false
-  kd             | "Kd"       | false
+pub table Symbol | label: Str | action: Action | is_inverse: Bool {
+  kp             | "Kp"       | :proportional  | false
+  xp             | "Xp"       | :proportional  | true
+  tn             | "Tn"       | :integral      | true
+  repeats        | "repeats"  | :integral      | false
+  ki             | "Ki"       | :integral      | false
+  tv             | "Tv"       | :derivative    | false
+  kd             | "Kd"       | :derivative    | false
 }
 
 // One of the controller's settings. `seconds` is the length of the time in its unit, if it has one.
@@ -110,8 +112,13 @@ pub fn Controller.entries(self) -> List<Entry> {
   all
 }
 
-// In the order of a controller's entries.
-pub fn Settings.values(self) -> [Number; 3] { [@proportional, @integral, @derivative] }
+pub fn Settings.of(self, action: Action) -> edit Number {
+  match action {
+    :proportional => @proportional
+    :integral => @integral
+    :derivative => @derivative
+  }
+}
 
 spec fn is_on(dial: Dial, value: Number) -> Bool {
   dial.lowest <= value <= dial.highest and value.units % dial.step.units == 0

@@ -42,12 +42,6 @@ pub fn Dial.value_at(self, position: Size) -> Value {
   @lowest + @step * position
 }
 
-pub fn Dial.position_of(self, value: Value) -> Size {
-  require @allows(value)
-
-  (value - @lowest).units / @step.units
-}
-
 // Shows as many decimal places as the step has, like the controller's display.
 pub fn Dial.show(self, value: Number, mark: number.Mark) -> Text {
   number.show(value, mark, number.places(@step))

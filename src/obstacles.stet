@@ -1,5 +1,5 @@
 // Finds what keeps approved settings from being stronger.
-import ./controller { Settings, Terms, Transfer }
+import ./controller { Entry, Terms, Transfer }
 import ./machine { Condition, Machine }
 import ./verdict { Approved, Fault }
 
@@ -74,16 +74,14 @@ pub fn limiting_condition(approved: Approved) -> LimitingCondition {
   limiting_at(approved, missed) else panic("a condition has just failed at this growth")
 }
 
-// What rules out making the setting at this position among the controller's entries one step
-// stronger.
-pub fn obstacle(approved: Approved, position: Size) -> Obstacle? {
+// What rules out making this one of the controller's settings a step stronger.
+pub fn obstacle(approved: Approved, entry: Entry) -> Obstacle? {
   machine = approved.machine
-  entry = machine.controller.entries()[position]
-  var values = approved.settings.values()
-  values[position] += if entry.symbol.is_inverse { -entry.dial.step } else { entry.dial.step }
-  if not entry.dial.allows(values[position]) { return :end_of_range }
+  var stronger = approved.settings
+  edit value = stronger.of(entry.symbol.action)
+  value += if entry.symbol.is_inverse { -entry.dial.step } else { entry.dial.step }
+  if not entry.dial.allows(value) { return :end_of_range }
 
-  stronger = Settings { proportional: values[0], integral: values[1], derivative: values[2] }
   transfer = machine.controller.transfer(stronger)
   if not machine.allows_noise_of(transfer) { return :noise }
   :failure(try first_failure(machine, transfer))

@@ -1,4 +1,4 @@
-import ./controller { Derivative }
+import ./controller { Derivative, Settings }
 import ./margins { Required }
 import ./model { spread }
 import ./number { Number }
@@ -40,13 +40,14 @@ test "the growth is where the margin runs out" {
 test "what stops each setting" {
   var machine = pi_machine([condition("a", 1.0, [10.0], 1.0)])
   usual = Settings { proportional: 5, integral: 9 }  // Its sensitivity is 1.598, and the limit 1.6.
-  expect obstacle(approved(machine, usual), each(0, 1)) is some(:failure(_))
-  expect obstacle(approved(machine, Settings { ..usual, proportional: 4 }), 0) is none
+  gain = machine.controller.proportional
+  expect obstacle(approved(machine, usual), each(machine.controller.entries())) is some(:failure(_))
+  expect obstacle(approved(machine, Settings { ..usual, proportional: 4 }), gain) is none
 
   machine.max_noise_gain = 5.0
   machine.controller.integral = entry(:tn, 9, 99, 1)
-  expect obstacle(approved(machine, usual), 0) is some(:noise)
-  expect obstacle(approved(machine, usual), 1) is some(:end_of_range)
+  expect obstacle(approved(machine, usual), gain) is some(:noise)
+  expect obstacle(approved(machine, usual), machine.controller.integral) is some(:end_of_range)
 }
 
 // As the integral action grows, the slow condition's phase margin dips, and recovers once the

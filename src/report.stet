@@ -54,8 +54,8 @@ fn name_of(condition: Condition) -> Text { printf.replace_control_chars(conditio
 
 fn settings_lines(machine: Machine, settings: Settings) -> Text {
   var lines = ""
-  for at, entry in machine.controller.entries() {
-    value = entry.dial.show(settings.values()[at], machine.mark)
+  for entry in machine.controller.entries() {
+    value = entry.dial.show(settings.of(entry.symbol.action), machine.mark)
     lines.add("  {entry.symbol.label} = {entry.with_unit(value)}\n")
   }
 
@@ -203,8 +203,8 @@ fn obstacle_lines(approved: Approved) -> Text {
   percent = rounded((limiting.growth * 1000.0).ceil() / 10.0, 1, machine.mark)
   var lines = "Limiting condition: {name_of(limiting.failure.condition)}\n"
   lines.add("  With {percent} % more integral action, it {describe(limiting.failure.fault)}.\n")
-  for position, entry in machine.controller.entries() {
-    obstacle = obstacles.obstacle(approved, position) else continue
+  for entry in machine.controller.entries() {
+    obstacle = obstacles.obstacle(approved, entry) else continue
     reason = match obstacle {
       :end_of_range => "it's out of range"
       :noise => "the noise gain is above its limit"
@@ -234,8 +234,8 @@ pub fn recommended(approved: Approved) -> Text { approval("Recommended settings:
 
 // Why the final check refused a cautious start. It shows no values, so that none can be copied.
 fn refusal_lines(machine: Machine, settings: Settings) -> List<Text> {
-  for at, entry in machine.controller.entries() {
-    if not entry.dial.allows(settings.values()[at]) {
+  for entry in machine.controller.entries() {
+    if not entry.dial.allows(settings.of(entry.symbol.action)) {
       return ["{entry.symbol.label} would be out of range.\n"]
     }
   }

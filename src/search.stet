@@ -156,7 +156,12 @@ fn comes_first(a: Lead, b: Lead) -> Bool { a.rank() > b.rank() }
 // Goes from the strongest settings down, until no block is left that could beat the best.
 fn Search.try_blocks(edit self, derivatives: Dial) {
   controller = @machine.controller
-  whole = Block { parts: [controller.proportional.dial, controller.integral.dial, derivatives] }
+  whole = Block {
+    proportional: controller.proportional.dial,
+    integral: controller.integral.dial,
+    derivative: derivatives,
+  }
+
   first = @lead(whole, F64.infinity()) else return
   var leads = Heap.of([first], comes_first)
   @small_blocks = 0
