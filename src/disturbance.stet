@@ -1,6 +1,6 @@
-// The three figures of a loop's response to a load step.
+// The three figures of a loop's response to a load step, and whether they're within their limits.
+// The final check relies on them.
 import ./frequency_response { Loop }
-import ./symptom { Kind, Symptom }
 import ./transient { Piece, Trace }
 
 pub table Figure | label: Str       | unit: Str {
@@ -18,17 +18,14 @@ pub data Allowed { figure: Figure, value: F64 }
 pub data Load { step: F64, tolerance: F64 }
 
 // A swing back by less than this percentage counts as 0.
-const least_swing = 0.1
+pub const least_swing = 0.1
 
 // This only keeps a figure that's exactly at a limit or a round number, such as a peak of 1.1 x 3,
 // from passing it by the rounding of floats.
-const shave = 1.0 - 1e-12
+pub const shave = 1.0 - 1e-12
 
 // A followed response is off by less than this share of its size.
-const fit_error = 1e-5
-
-// Only this many of a response's crests on each side are symptoms.
-const max_crests = 8
+pub const fit_error = 1e-5
 
 pub fn Figures.of(self, figure: Figure) -> F64 {
   match figure {
@@ -76,7 +73,8 @@ fn last_beyond(trace: Trace, distance: F64) -> F64 {
   0.0
 }
 
-fn Load.distance(self) -> F64 { @tolerance / @step / shave }
+// The tolerance for a trace, which follows a step of 1 percent.
+pub fn Load.distance(self) -> F64 { @tolerance / @step / shave }
 
 fn follow(circuit: Loop, load: Load) -> Trace? {
   transient.follow(circuit, load.distance(), least_swing / 100.0)
@@ -114,97 +112,4 @@ pub fn exceeded(circuit: Loop, load: Load, limits: [Allowed]) -> List<Allowed> {
   if limits.is_empty() { return [] }
   figures = measure(circuit, load) else return copy limits
   limits.filter(allowed => not (figures.of(allowed.figure) <= allowed.value))
-}
-
-// The response at so many seconds after the step.
-data Point { time: F64, value: F64 }
-
-// The response only rises or only falls from each of these points to the next.
-fn outline(trace: Trace) -> List<Point> {
-  var points: List<Point> = [Point { time: 0.0, value: 0.0 }]
-  for Piece { start, width, curve } in trace.pieces {
-    // A fit's error makes no turn, and no jump from the piece before.
-    error = fit_error * curve.bound()
-    parts: List<F64> = if curve.spread() > error { curve.turns() } else { [0.0, 1.0] }
-    for part in parts {
-      value = curve.at(part)
-      if part > 0.0 or (value - points[points.size - 1].value).abs() > error {
-        points.push(Point { time: (trace.delay + start + part * width) * trace.tick, value })
-      }
-    }
-  }
-
-  points
-}
-
-fn point_at(trace: Trace, time: F64) -> Point {
-  ticks = time / trace.tick - trace.delay
-  piece = trace.pieces.first_where(each => each.start <= ticks < each.start + each.width)
-    else return Point { time, value: 0.0 }
-  Point { time, value: piece.curve.at((ticks - piece.start) / piece.width) }
-}
-
-// The highest crests after a time, on one side.
-fn crests(points: [Point], side: F64, after: F64 = 0.0) -> List<Point> {
-  var found = List<Point>()
-  for at in 1..points.size - 1 {
-    height = side * points[at].value
-    if points[at].time > after
-        and side * points[at - 1].value < height
-        and height >= side * points[at + 1].value {
-      found.push(points[at])
-    }
-  }
-
-  copy found.sorted_by(crest => -side * crest.value).first_items(max_crests)
-}
-
-// As in `extremes`, a response that levels off at the gain isn't beyond a level that allows that.
-fn leveled(level: F64, gain: F64) -> F64 {
-  if level >= gain { max(level, gain * (1.0 + fit_error)) } else { level }
-}
-
-// A point fails if it's beyond the level, which is negative on the side opposite to the load's.
-fn beyond(level: F64, kind: Kind, points: [Point]) -> List<Symptom> {
-  points.map(point => Symptom { kind, place: point.time, excess: point.value / level - 1.0 })
-}
-
-fn symptoms_in(trace: Trace, gain: F64, load: Load, limits: [Allowed]) -> List<Symptom> {
-  points = outline(trace)
-  peak = points.map(point => point.value.abs()).max() else panic("it has a start")
-  limits.flat_map(allowed => match allowed.figure {
-    :peak_deviation =>
-      beyond(leveled(allowed.value / load.step / shave, gain), :peak, crests(points, 1.0))
-    :swing_back => {
-      level = peak * max(allowed.value, least_swing) / 100.0 / shave
-      beyond(-level, :swing_back, crests(points, -1.0))
-    }
-
-    // Each side counts apart, since settings that pass lie between too slow and swinging out.
-    :recovery_time => {
-      due = point_at(trace, allowed.value / shave)
-      beyond(leveled(load.distance(), gain), :late_high, crests(points, 1.0, due.time) + [due])
-        + beyond(-load.distance(), :late_low, crests(points, -1.0, due.time) + [due])
-    }
-  })
-}
-
-// A response that rings on and on is looked at after 256 pieces, and each time that they double.
-fn is_long(trace: Trace) -> Bool {
-  count = trace.pieces.size
-  count >= 256 and count & (count - 1) == 0
-}
-
-// The symptoms of a stable loop's limits. A long response is left unfinished if it's already seen
-// to fail, and is well past any recovery time.
-pub fn symptoms(circuit: Loop, load: Load, limits: [Allowed]) -> List<Symptom> {
-  gain = circuit.process.gain.abs()
-  due = limits.first_where(each => each.figure is :recovery_time)?.value else 0.0
-  trace = transient.follow_until(circuit, load.distance(), least_swing / 100.0, part => {
-    is_long(part)
-      and part.pieces[part.pieces.size - 1].start * part.tick > 1.5 * due
-      and symptom.worst_excess(symptoms_in(part, gain, load, limits)) > 0.0
-  }) else return [symptom.failure]
-
-  symptoms_in(trace, gain, load, limits)
 }

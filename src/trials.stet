@@ -1,11 +1,11 @@
 // Tries settings on a machine for the search, and remembers their symptoms.
 import ./blocks { Block }
 import ./controller { Settings }
-import ./disturbance
+import ./load_symptoms
 import ./machine { Machine }
+import ./margin_symptoms
 import ./margins
 import ./nyquist { Zone }
-import ./scan
 import ./symptom { Symptom }
 import ./verdict { Fault }
 
@@ -63,13 +63,13 @@ fn Trials.examine(self, trial: Trial, settings: Settings) -> List<Symptom> {
     }
     :margins(at) => {
       zone = Zone { ..@zone, radius: @zone.radius + @clearance }
-      scan.symptoms(@machine.conditions[at].under(transfer), zone)
+      margin_symptoms.symptoms(@machine.conditions[at].under(transfer), zone)
     }
     :load_step(at) => {
       given = @machine.disturbance else panic("limits are only tried if there are some")
       circuit = @machine.conditions[at].under(transfer)
       if nyquist.sweep(circuit, @zone.scaled(least_margin_share)) != 0 { return [symptom.failure] }
-      disturbance.symptoms(circuit, given.load_in(@machine.conditions[at]), given.limits)
+      load_symptoms.symptoms(circuit, given.load_in(@machine.conditions[at]), given.limits)
     }
   }
 }

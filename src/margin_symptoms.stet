@@ -1,5 +1,5 @@
-// Finds the symptoms of a loop's margins, by walking along its Nyquist curve. Unlike a sweep, this
-// can overlook one.
+// Finds the symptoms of a loop's margins, by walking along its Nyquist curve. They only guide the
+// search: a walk can overlook one, unlike the sweeps in nyquist.stet that decide.
 import math { pi, tau }
 import ./frequency_response { Loop, Sample }
 import ./nyquist { Zone }
