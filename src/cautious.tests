@@ -2,7 +2,7 @@ import ./controller { Derivative, Symbol }
 import ./dial { Value }
 import ./disturbance { Allowed, Load }
 import ./machine { Disturbance, Machine }
-import ./samples { condition, entry, pi_machine }
+import ./testing/samples { condition, entry, pi_machine }
 
 fn start_of(machine: Machine, full: Settings, percent: Percent) -> Settings? {
   approved = verdict.approve(machine, full) else panic("the full settings pass")

@@ -1,4 +1,4 @@
-import ./model { Complex, spread }
+import ./testing/model { Complex, spread }
 
 fn entry(symbol: Symbol, seconds: F64 = 1.0) -> Entry {
   Entry { symbol, seconds, dial: Dial.between(0, 1000, 0.5) else panic("the range holds a step") }

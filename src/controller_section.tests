@@ -1,4 +1,4 @@
-import ./samples { entry }
+import ./testing/samples { entry }
 
 // The lines are separated by semicolons.
 fn read_lines(lines: Str) -> Controller {

@@ -2,11 +2,11 @@ import math
 import random
 import ./controller { Transfer }
 import ./frequency_response { Process }
-import ./model { spread }
 import ./nyquist
-import ./samples { machine_from, settings_from }
-import ./sheets { Convention, Sheet }
-import ./stepped
+import ./testing/model { spread }
+import ./testing/samples { machine_from, settings_from }
+import ./testing/sheets { Convention, Sheet }
+import ./testing/stepped
 
 fn figures_of(p: F64, i: F64, process: Process, load: Load) -> Figures {
   circuit = Loop { controller: Transfer { p, i, d: 0.0, filter: 0.0 }, process }

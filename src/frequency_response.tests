@@ -1,4 +1,4 @@
-import ./model { Drawn, open_loop, spread }
+import ./testing/model { Drawn, open_loop, spread }
 
 test "a sample is the textbook response" (drawn: Drawn, at: u8) {
   process = drawn.process()

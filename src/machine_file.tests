@@ -1,8 +1,8 @@
 import random
-import ./model { Complex, open_loop, spread }
-import ./samples { condition, settings_from }
-import ./sheets { Convention, Layout, Proportional, Sheet, Unit, real }
-import ./texts { oven, tension, with_disturbance }
+import ./testing/model { Complex, open_loop, spread }
+import ./testing/samples { condition, settings_from }
+import ./testing/sheets { Convention, Layout, Proportional, Sheet, Unit, real }
+import ./testing/texts { oven, tension, with_disturbance }
 
 test "a whole file" {
   machine = parse(oven)

@@ -6,7 +6,7 @@ import ./cautious { Percent }
 import ./machine { Machine }
 import ./machine_file
 import ./report
-import ./search
+import ./search/search
 import ./sections { Mistake }
 import ./typed_settings { Refusal }
 import ./verdict { Approved }

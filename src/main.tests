@@ -1,7 +1,7 @@
 // These tests run the real main on a simulated machine. They cover the command line, what's refused
 // and lost output. The reports are tested in the same way, in end_to_end/.
 import server/scenarios { CommandResult, run_command, start_command }
-import ./texts { oven, tension }
+import ./testing/texts { oven, tension }
 
 pub fn with_tool(scene: fn()) {
   scenarios.run(main, autostart: false, files: [("oven", oven), ("tension", tension)], scene)

@@ -1,6 +1,6 @@
 import ./controller { Transfer }
 import ./frequency_response { Process }
-import ./model { Drawn, sampled_count, sampled_margins }
+import ./testing/model { Drawn, sampled_count, sampled_margins }
 
 fn margins_of(controller: Transfer, process: Process) -> List<F64?> {
   Margin.all.map(margin => measure(Loop { controller, process }, margin))

@@ -1,6 +1,6 @@
 import ./controller { Transfer }
 import ./frequency_response { Process }
-import ./model { Drawn, routh_count, sampled_count, spread }
+import ./testing/model { Drawn, routh_count, sampled_count, spread }
 
 fn with_poles(poles: Int) -> Stability {
   if poles == 0 { :stable } else { :unstable(poles) }

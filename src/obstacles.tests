@@ -1,8 +1,8 @@
 import ./controller { Derivative, Settings }
 import ./margins { Required }
-import ./model { spread }
 import ./number { Number }
-import ./samples { condition, entry, pi_machine }
+import ./testing/model { spread }
+import ./testing/samples { condition, entry, pi_machine }
 
 fn approved(machine: Machine, settings: Settings) -> Approved {
   verdict.approve(machine, settings) else panic("the test's settings pass")

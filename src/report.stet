@@ -10,7 +10,7 @@ import ./margins { Margin }
 import ./number { Mark }
 import ./nyquist
 import ./obstacles
-import ./search
+import ./search/search
 import ./verdict { Approved, Fault }
 
 // Fifteen digits hold any number in a file. They hide the rounding that makes 1.1 min a hair over

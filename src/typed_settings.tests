@@ -1,5 +1,5 @@
 import ./dial { Step }
-import ./samples { condition, entry, pi_machine }
+import ./testing/samples { condition, entry, pi_machine }
 
 test "a setting is read as it's printed, and never as less with its thousands marked" (
   steps: u32,

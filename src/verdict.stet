@@ -1,4 +1,7 @@
 // The final check. Settings can be recommended only as an Approved, which only this module makes.
+//
+// Once a machine has been read, a recommendation's safety rests on this module and on those that it
+// imports, directly or not. None of them may import anything from search/, which only proposes.
 import ./controller { Settings, Transfer }
 import ./disturbance { Allowed, Load }
 import ./frequency_response { Loop }

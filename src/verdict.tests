@@ -2,7 +2,7 @@ import math
 import ./controller { Derivative }
 import ./disturbance { Figure }
 import ./machine { Disturbance }
-import ./samples { condition, entry, pi_machine }
+import ./testing/samples { condition, entry, pi_machine }
 
 // With a lag of 10 and a gain of 1, these make the loop exp(-dead_time s) / 2s.
 const usual = Settings { proportional: 5, integral: 10 }

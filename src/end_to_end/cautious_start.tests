@@ -1,7 +1,7 @@
 // What `--cautious` adds to the report of `tune`.
 import server/scenarios { CommandResult, run_command }
 import /src/main { with_tool }
-import /src/texts { oven, oven_load, with_disturbance }
+import /src/testing/texts { oven, oven_load, with_disturbance }
 
 // The option adds just a heading and these indented lines to the report.
 fn expect_added(input: Str, percent: Int, heading: Str, lines: [Str]) {

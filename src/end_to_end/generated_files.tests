@@ -1,12 +1,12 @@
 // Holds the reports on generated files against the models.
 import random
 import server/scenarios { run_command }
-import /src/audit
 import /src/main { with_tool }
-import /src/model { sampled_count, spread }
-import /src/sheets { Convention, Sheet, millionths }
-import /src/stepped
-import /src/texts { with_disturbance }
+import /src/testing/audit
+import /src/testing/model { sampled_count, spread }
+import /src/testing/sheets { Convention, Sheet, millionths }
+import /src/testing/stepped
+import /src/testing/texts { with_disturbance }
 
 fn check_command(sheet: Sheet, values: [Int]) -> Text { "check - {sheet.words(values).join(" ")}" }
 

@@ -1,7 +1,7 @@
 // What `check` and `tune` report of the response to a load step, and of its limits.
 import server/scenarios { CommandResult, run_command }
 import /src/main { printed_settings, with_tool }
-import /src/texts { tension, with_disturbance }
+import /src/testing/texts { tension, with_disturbance }
 
 test "check fails on the limits, and lists them after the margins" with scenarios {
   input = """

@@ -1,7 +1,7 @@
 // What `check` and `tune` report of the margins and the noise gain.
 import server/scenarios { CommandResult, run_command }
 import /src/main { printed_settings, with_tool }
-import /src/texts { oven, tension }
+import /src/testing/texts { oven, tension }
 
 test "check passes good settings, and says which way the controller has to act" with scenarios {
   with_tool(() => {

@@ -1,7 +1,7 @@
 // How the report shows a figure that's off its scale, or close to its margin or limit.
 import server/scenarios { CommandResult, run_command }
 import /src/main { with_tool }
-import /src/texts { oven_load }
+import /src/testing/texts { oven_load }
 
 test "figures beyond the usual scale" with scenarios {
   with_tool(() => {

@@ -1,8 +1,8 @@
 // Plain textbook formulas for the tests to compare with. They share no arithmetic with the program.
 import math
-import ./controller { Transfer }
-import ./frequency_response { Process }
-import ./number { Number }
+import ../controller { Transfer }
+import ../frequency_response { Process }
+import ../number { Number }
 
 pub data Complex { re: F64, im: F64 = 0.0 }
 

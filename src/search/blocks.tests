@@ -1,6 +1,6 @@
-import ./controller { Derivative }
-import ./number { Number }
-import ./samples { condition, entry, pi_machine }
+import ../controller { Derivative }
+import ../number { Number }
+import ../testing/samples { condition, entry, pi_machine }
 
 // The different samples of the blocks that have no halves, in order.
 fn singles(block: Block) -> List<(Number, Number, Number)> {

@@ -1,9 +1,9 @@
 // Finds the symptoms of a loop's response to a load step. They only guide the search: the figures
 // that decide are in disturbance.stet.
-import ./disturbance { Allowed, Load, fit_error, least_swing, shave }
-import ./frequency_response { Loop }
+import ../disturbance { Allowed, Load, fit_error, least_swing, shave }
+import ../frequency_response { Loop }
+import ../transient { Piece, Trace }
 import ./symptom { Kind, Symptom }
-import ./transient { Piece, Trace }
 
 // Only this many of a response's crests on each side are symptoms.
 const max_crests = 8
@@ -96,7 +96,7 @@ fn is_due_for_a_look(trace: Trace) -> Bool {
 
 // The symptoms of a stable loop's limits. A long response is left unfinished if it's already seen
 // to fail, and is well past any recovery time.
-pub fn symptoms(circuit: Loop, load: Load, limits: [Allowed]) -> List<Symptom> {
+internal fn symptoms(circuit: Loop, load: Load, limits: [Allowed]) -> List<Symptom> {
   gain = circuit.process.gain.abs()
   due = limits.first_where(each => each.figure is :recovery_time)?.value else 0.0
   trace = transient.follow_until(circuit, load.distance(), least_swing / 100.0, part => {

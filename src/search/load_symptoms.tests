@@ -1,8 +1,8 @@
-import ./controller { Transfer }
-import ./disturbance { Figure }
-import ./frequency_response { Process }
-import ./model { Drawn, spread }
-import ./nyquist
+import ../controller { Transfer }
+import ../disturbance { Figure }
+import ../frequency_response { Process }
+import ../nyquist
+import ../testing/model { Drawn, spread }
 
 // There's a symptom with a limit just below the figure, and none with one a hair above it.
 fn expect_symptom_at_limit(circuit: Loop, load: Load, figure: Figure) {

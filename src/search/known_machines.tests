@@ -1,14 +1,14 @@
 // Tests the search on fixed machines, whose best settings are known and easy to miss.
-import ./controller { Settings }
+import ../controller { Settings }
+import ../machine { Machine }
+import ../machine_file
+import ../margins { Required }
+import ../number { Number }
+import ../testing/model { Drawn }
+import ../testing/samples { condition, entry, pi_machine }
+import ../verdict
 import ./drawn_machines { DrawnMachine }
-import ./machine { Machine }
-import ./machine_file
-import ./margins { Required }
-import ./model { Drawn }
-import ./number { Number }
-import ./samples { condition, entry, pi_machine }
 import ./search { strength_found, strongest }
-import ./verdict
 
 // The lines of each section are separated by semicolons.
 fn machine_of(controller: Str, requirements: Str, conditions: [Str]) -> Machine {

@@ -1,12 +1,12 @@
 // Compares the search with its rivals, on generated machines. known_machines.tests has fixed ones.
 import random
-import ./disturbance { Allowed, Figure, Load }
+import ../disturbance { Allowed, Figure, Load }
+import ../machine { Disturbance }
+import ../testing/model { sampled_count, sampled_margins }
+import ../testing/samples { machine_from, settings_from }
+import ../testing/sheets { Convention, Sheet, Unit }
 import ./drawn_machines { DrawnLimits, DrawnMachine, fitted_to, limited_to }
-import ./machine { Disturbance }
-import ./model { sampled_count, sampled_margins }
 import ./rivals
-import ./samples { machine_from, settings_from }
-import ./sheets { Convention, Sheet, Unit }
 
 // NOTES.md lets the search ignore an improvement of 0.01%, and a derivative has to add as much.
 const unnoticed = 1.0002

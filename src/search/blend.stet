@@ -7,7 +7,7 @@ const negligible = 1e-10
 
 // Each row has a value for each of `width` samples. Returns weights for the samples, which add up
 // to 1, under which no row's mean is above 0. Returns none if there are none.
-pub fn likeliest_weights(rows: [List<F64>], width: Size) -> List<F64>? {
+internal fn likeliest_weights(rows: [List<F64>], width: Size) -> List<F64>? {
   // This is the simplex method for a matrix game. Each row is scaled, and moved to lie from 1 to 3.
   // Weights that keep each row's sum within 1 are then made as large as they can be.
   scaled = rows.filter(row => row.any(value => value > 0.0)).map(row => {

@@ -1,12 +1,12 @@
 // Machines and settings for the tests of several modules.
-import ./controller { Controller, Entry, Settings, Symbol }
-import ./dial { Dial, Step, Value }
-import ./frequency_response { Process }
-import ./machine { Condition, Machine }
-import ./machine_file
-import ./margins { Required }
+import ../controller { Controller, Entry, Settings, Symbol }
+import ../dial { Dial, Step, Value }
+import ../frequency_response { Process }
+import ../machine { Condition, Machine }
+import ../machine_file
+import ../margins { Required }
+import ../typed_settings
 import ./sheets { Sheet }
-import ./typed_settings
 
 pub fn entry(symbol: Symbol, from: Value, to: Value, step: Step) -> Entry {
   Entry { symbol, dial: Dial.between(from, to, step) else panic("the range holds a step") }

@@ -1,8 +1,8 @@
 import random
-import ./disturbance { Allowed, Load }
-import ./machine { Disturbance }
-import ./samples { condition, machine_from, pi_machine, settings_from }
-import ./sheets { Convention, Sheet }
+import ../disturbance { Allowed, Load }
+import ../machine { Disturbance }
+import ../testing/samples { condition, machine_from, pi_machine, settings_from }
+import ../testing/sheets { Convention, Sheet }
 
 test "settings fail a trial just if the final check refuses them" (
   convention: Convention,

@@ -1,13 +1,13 @@
 // Tries settings on a machine for the search, and remembers their symptoms.
+import ../controller { Settings }
+import ../machine { Machine }
+import ../margins
+import ../nyquist { Zone }
+import ../verdict { Fault }
 import ./blocks { Block }
-import ./controller { Settings }
 import ./load_symptoms
-import ./machine { Machine }
 import ./margin_symptoms
-import ./margins
-import ./nyquist { Zone }
 import ./symptom { Symptom }
-import ./verdict { Fault }
 
 // Only this many conditions are asked for their symptoms, so that thousands take little longer.
 const prime_suspect_count = 8
@@ -22,9 +22,9 @@ const max_sweep_error = 1e-4
 const max_slope = 8.0
 
 // The noise limit, or the margins or the limits on the response in the condition at this position.
-pub type Trial = noise | margins(Size) | load_step(Size)
+internal type Trial = noise | margins(Size) | load_step(Size)
 
-pub type Trials {
+internal type Trials {
   machine: read Machine,
   zone: Zone,
   clearance: F64 = 0.0,  // How far outside the disk sweeps have turned out to need the curve.
@@ -33,7 +33,7 @@ pub type Trials {
   seen: Map<(Trial, Settings), List<Symptom>> = Map(),
 }
 
-pub fn Trials.new(machine: Machine) -> Trials {
+internal fn Trials.new(machine: Machine) -> Trials {
   suspects: List<Size> = List.filled_by(machine.conditions.size, at => at)
   Trials { machine, zone: margins.zone_of(machine.margins), suspects }
 }
@@ -45,7 +45,7 @@ fn Trials.accuse(edit self, condition: Size) {
   @suspects[..rank + 1].rotate_right(1)
 }
 
-pub fn Trials.derivative_effect(self, block: Block) -> F64 {
+internal fn Trials.derivative_effect(self, block: Block) -> F64 {
   effects = @prime_suspects().map(at => {
     block.effect_on(@machine.controller, @machine.conditions[at].process, @zone.min_gain())
   })
@@ -83,7 +83,7 @@ fn Trials.symptoms(edit self, trial: Trial, settings: Settings) -> List<Symptom>
 
 // For each symptom by which some of a block's samples fail the trial, its excess in all of them.
 // Returns none if they all fail by so much that the rest of the block has to.
-pub fn Trials.courses(edit self, trial: Trial, block: Block) -> List<List<F64>>? {
+internal fn Trials.courses(edit self, trial: Trial, block: Block) -> List<List<F64>>? {
   samples = block.samples().map(sample => @symptoms(trial, sample))
 
   // Against a tight tolerance, a response's excess can be far steeper than a margin's. So its size
@@ -104,7 +104,7 @@ fn Trials.all(self) -> List<Trial> {
 }
 
 // A trial that these settings fail by their symptoms.
-pub fn Trials.any_failed(edit self, settings: Settings) -> Trial? {
+internal fn Trials.any_failed(edit self, settings: Settings) -> Trial? {
   for trial in @all() {
     if symptom.worst_excess(@symptoms(trial, settings)) > 0.0 {
       if trial is :margins(at) | :load_step(at) { @accuse(at) }
@@ -116,7 +116,7 @@ pub fn Trials.any_failed(edit self, settings: Settings) -> Trial? {
 }
 
 // The one that they fail by most, which takes longer to find.
-pub fn Trials.worst_failed(edit self, settings: Settings) -> Trial? {
+internal fn Trials.worst_failed(edit self, settings: Settings) -> Trial? {
   var worst: Trial? = none, most = 0.0
   for trial in @all() {
     excess = symptom.worst_excess(@symptoms(trial, settings))
@@ -128,7 +128,7 @@ pub fn Trials.worst_failed(edit self, settings: Settings) -> Trial? {
 
 // Whether these settings fail no trial, and no condition in the final check. If only that finds a
 // fault, they fail a trial from then on.
-pub fn Trials.passes(edit self, settings: Settings) -> Bool {
+internal fn Trials.passes(edit self, settings: Settings) -> Bool {
   if @any_failed(settings) is not none { return false }
   (machine, transfer) = (@machine, @machine.controller.transfer(settings))
   for at in copy @suspects {

@@ -1,11 +1,11 @@
 // Generated machines for the search's tests, and ways to tighten a machine around known settings.
-import ./controller { Controller, Derivative, Entry, Form, Settings, Symbol }
-import ./disturbance { Allowed, Figure, Load }
-import ./machine { Condition, Disturbance, Machine }
-import ./margins { Required }
-import ./model { Drawn, sampled_count, sampled_margins, spread }
-import ./number { Number }
-import ./samples { condition, entry, pi_machine }
+import ../controller { Controller, Derivative, Entry, Form, Settings, Symbol }
+import ../disturbance { Allowed, Figure, Load }
+import ../machine { Condition, Disturbance, Machine }
+import ../margins { Required }
+import ../number { Number }
+import ../testing/model { Drawn, sampled_count, sampled_margins, spread }
+import ../testing/samples { condition, entry, pi_machine }
 
 // A generated machine, whose second condition is the first with another gain and dead time.
 pub data DrawnMachine {

@@ -4,7 +4,7 @@
 // the settings change, and a few that pass can hide in one. Each symptom by itself changes
 // smoothly.
 
-pub type Kind =
+internal type Kind =
   | noise
   | approach         // The Nyquist curve comes nearest to -1.
   | axis_crossing    // It crosses the negative real axis.
@@ -19,10 +19,10 @@ pub type Kind =
   | other
 
 // Settings fail if the excess is above 0. The place is a time, or the logarithm of a frequency.
-pub data Symptom { kind: Kind, place: F64 = 0.0, excess: F64 }
+internal data Symptom { kind: Kind, place: F64 = 0.0, excess: F64 }
 
 // A failure that has no measure, such as being unstable.
-pub const failure = Symptom { kind: :other, excess: 1.0 }
+internal const failure = Symptom { kind: :other, excess: 1.0 }
 
 // The excess of a symptom that isn't there at all.
 const absent = -1.0
@@ -30,7 +30,7 @@ const absent = -1.0
 // A poor stand-in has to fall well out of line, or a course would look straighter than it is.
 const mismatch_weight = 4.0
 
-pub fn worst_excess(symptoms: [Symptom]) -> F64 {
+internal fn worst_excess(symptoms: [Symptom]) -> F64 {
   symptoms.max_by(each => each.excess)?.excess else absent
 }
 
@@ -54,7 +54,7 @@ fn Symptom.among(self, own: [Symptom], others: [Symptom]) -> F64 {
 
 // Takes the symptoms of several samples of similar settings. Each that fails, and is the worst or
 // the first of its kind in its sample, has a course: its excess in every sample.
-pub fn courses(samples: [List<Symptom>]) -> List<List<F64>> {
+internal fn courses(samples: [List<Symptom>]) -> List<List<F64>> {
   var found = List<List<F64>>()
   for at, symptoms in samples {
     for each in symptoms {
@@ -71,7 +71,7 @@ pub fn courses(samples: [List<Symptom>]) -> List<List<F64>> {
 }
 
 // Whether one kind of symptom is above the bar in every sample that has a measure.
-pub fn all_exceed(samples: [List<Symptom>], bar: F64) -> Bool {
+internal fn all_exceed(samples: [List<Symptom>], bar: F64) -> Bool {
   Kind.all.any(kind => samples.all(symptoms => {
     symptoms.any(each => each.excess > bar and (each.kind == kind or each == failure))
   }))

@@ -1,6 +1,6 @@
 // A slow model of the response to a load step, in many equal steps of time. It takes the controller
 // as its manual gives it, and shares no arithmetic with the program.
-import ./frequency_response { Process }
+import ../frequency_response { Process }
 import ./model
 import ./sheets { Pid }
 

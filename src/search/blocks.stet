@@ -1,14 +1,14 @@
 // Blocks of settings, for a search that rules out many at a time and halves the rest.
-import ./controller { Action, Controller, Settings, Transfer }
-import ./dial { Dial, Value }
-import ./frequency_response { Loop, Process }
+import ../controller { Action, Controller, Settings, Transfer }
+import ../dial { Dial, Value }
+import ../frequency_response { Loop, Process }
 
 // The gain of a pure dead time never falls, so its frequencies have to end somewhere.
 const max_frequencies = 60
 
 // Every combination of these parts of the proportional, integral and derivative dials. A part may
 // hold 0 only by itself.
-pub data Block {
+internal data Block {
   proportional: Dial,
   integral: Dial,
   derivative: Dial,
@@ -37,7 +37,7 @@ fn middle_of(part: Dial) -> Value {
 
 // About how far any one setting moves the frequency response from the center's, as a share of the
 // gain or in radians of phase.
-pub fn Block.reach(self) -> F64 { @reaches().max() else panic("there are three parts") }
+internal fn Block.reach(self) -> F64 { @reaches().max() else panic("there are three parts") }
 
 fn Block.reaches(self) -> [F64; 3] {
   [reach_of(@proportional), reach_of(@integral), min(reach_of(@derivative), @derivative_effect)]
@@ -45,7 +45,12 @@ fn Block.reaches(self) -> [F64; 3] {
 
 // The reach that the derivative's part really has, at the frequencies where the loop's gain comes
 // near to `least_gain`. Over most of a long dial, the derivative hardly changes the response.
-pub fn Block.effect_on(self, controller: Controller, process: Process, least_gain: F64) -> F64 {
+internal fn Block.effect_on(
+  self,
+  controller: Controller,
+  process: Process,
+  least_gain: F64,
+) -> F64 {
   (proportional, integral, part) = (middle_of(@proportional), middle_of(@integral), @derivative)
   if part.lowest == part.highest { return 0.0 }
   least = controller.transfer(Settings { proportional, integral, derivative: part.lowest })
@@ -94,10 +99,10 @@ fn Block.combinations(self, values_of: fn(Dial) -> List<Value>) -> List<Settings
   all
 }
 
-pub fn Block.samples(self) -> List<Settings> { @combinations(samples_of) }
+internal fn Block.samples(self) -> List<Settings> { @combinations(samples_of) }
 
 // The settings that are nearest to the samples' mean by ratio, with weights that add up to 1.
-pub fn Block.mixed(self, weights: [F64]) -> Settings {
+internal fn Block.mixed(self, weights: [F64]) -> Settings {
   samples = @samples()
   var mixed = samples[0]
   for action in Action.all {
@@ -116,7 +121,7 @@ fn nearest_to(wanted: F64, part: Dial) -> Value {
 
 // Takes a smooth quantity's value at each sample, and lowers it by several times as much as the
 // quantity bends there. Then straight lines between the samples stay below it all over the block.
-pub fn Block.lowered(self, values: [F64]) -> List<F64> {
+internal fn Block.lowered(self, values: [F64]) -> List<F64> {
   var lowered = copy values, stride = 1
   reaches = @reaches()
   for k, action in reverse Action.all {
@@ -146,7 +151,7 @@ fn span_of(values: [F64]) -> F64 {
 
 // The reach that the derivative's part has, by how it changes these quantities from sample to
 // sample against how the other two parts do.
-pub fn Block.effect_in(self, courses: [List<F64>]) -> F64 {
+internal fn Block.effect_in(self, courses: [List<F64>]) -> F64 {
   (count, others) = (samples_of(@derivative).size, reach_of(@proportional) + reach_of(@integral))
   effects = courses.flat_map(course => {
     across = span_of(course.chunks(count).map(line => line[0]))
@@ -163,13 +168,13 @@ fn ends_of(part: Dial) -> List<Value> {
 }
 
 // They include the block's strongest and its quietest settings.
-pub fn Block.corners(self, controller: Controller) -> List<Transfer> {
+internal fn Block.corners(self, controller: Controller) -> List<Transfer> {
   @combinations(ends_of).map(settings => controller.transfer(settings))
 }
 
 // Cuts the part with the longest reach. The halves of a long part share its middle, and so many of
 // their samples. A block that's all samples has no halves.
-pub fn Block.halves(self) -> List<Block> {
+internal fn Block.halves(self) -> List<Block> {
   if not Action.all.any(action => has_gaps(@part(action))) { return [] }
   reaches = @reaches()
   longest = Action.all.max_by(action => (reaches[Int(action)], @part(action).last_position()))

@@ -1,7 +1,7 @@
-import ./controller { Transfer }
-import ./frequency_response { Process }
-import ./margins { Margin, Required }
-import ./model { Drawn, spread }
+import ../controller { Transfer }
+import ../frequency_response { Process }
+import ../margins { Margin, Required }
+import ../testing/model { Drawn, spread }
 
 fn excess_of(circuit: Loop, margin: Margin, value: F64) -> F64 {
   symptom.worst_excess(symptoms(circuit, margins.zone_of([Required { margin, value }])))

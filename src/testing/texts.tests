@@ -1,8 +1,8 @@
 // The text of machine files, for the tests of several modules.
 
-pub const oven: Str = embed "../examples/oven.txt"
-pub const oven_load: Str = embed "../examples/oven_load.txt"
-pub const tension: Str = embed "../examples/tension.txt"
+pub const oven: Str = embed "../../examples/oven.txt"
+pub const oven_load: Str = embed "../../examples/oven_load.txt"
+pub const tension: Str = embed "../../examples/tension.txt"
 
 // Puts a [disturbance] of three lines before the file's [requirements], and the limits at their
 // top.

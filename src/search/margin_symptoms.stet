@@ -1,8 +1,8 @@
 // Finds the symptoms of a loop's margins, by walking along its Nyquist curve. They only guide the
 // search: a walk can overlook one, unlike the sweeps in nyquist.stet that decide.
 import math { pi, tau }
-import ./frequency_response { Loop, Sample }
-import ./nyquist { Zone }
+import ../frequency_response { Loop, Sample }
+import ../nyquist { Zone }
 import ./symptom { Kind, Symptom }
 
 // From one sample to the next, the frequency grows by at most this share, and the phase changes by
@@ -171,7 +171,7 @@ fn symptoms_along(circuit: Loop, samples: [Sample], zone: Zone, sign: F64) -> Li
   found
 }
 
-pub fn symptoms(circuit: Loop, zone: Zone) -> List<Symptom> {
+internal fn symptoms(circuit: Loop, zone: Zone) -> List<Symptom> {
   var found = List<Symptom>(), sign = 1.0
   if nyquist.stability(circuit) is not :stable {
     found.push(symptom.failure)

@@ -1,7 +1,7 @@
 // Generated machines, as a technician would write them down. What the file's text means is worked
 // out here from README.md alone, so nothing in this file may call the program.
 import random { Rng }
-import ./frequency_response { Process }
+import ../frequency_response { Process }
 import ./model { Complex, FrequencyResponse, highest, lowest, spread }
 
 pub table Unit | seconds: F64 {

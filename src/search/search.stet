@@ -4,13 +4,13 @@
 // their symptoms show that all of it fails, or is no stronger than the best so far. Otherwise its
 // likeliest settings are tried, and it's halved. So it closes in on settings that pass however few
 // they are, and whether their neighbors fail by being too strong or too weak.
+import ../controller { Settings }
+import ../dial { Dial, Value }
+import ../machine { Machine }
+import ../verdict { Approved }
 import ./blend
 import ./blocks { Block }
-import ./controller { Settings }
-import ./dial { Dial, Value }
-import ./machine { Machine }
 import ./trials { Trial, Trials }
-import ./verdict { Approved }
 
 // The search may ignore an improvement by less than this share.
 const resolution = 1e-4

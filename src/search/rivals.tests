@@ -1,13 +1,13 @@
 // Slow and simple searches for the tests to compare with. They know nothing of blocks or symptoms,
 // and ask the final check about each of the settings that they try.
 import random
-import ./controller { Settings }
-import ./dial { Dial, Value }
-import ./disturbance { Figure, Load }
-import ./machine { Machine }
-import ./number { Number }
-import ./samples { entry }
-import ./verdict
+import ../controller { Settings }
+import ../dial { Dial, Value }
+import ../disturbance { Figure, Load }
+import ../machine { Machine }
+import ../number { Number }
+import ../testing/samples { entry }
+import ../verdict
 
 fn derivative_dial(machine: Machine) -> Dial {
   if machine.controller.derivative is some(derivative) {
