@@ -1,21 +1,12 @@
 // Blocks of settings, for a search that rules out many at a time and halves the rest.
 import ../controller { Action, Controller, Settings, Transfer }
 import ../dial { Dial, Value }
-import ../frequency_response { Loop, Process }
-
-// The gain of a pure dead time never falls, so its frequencies have to end somewhere.
-const max_frequencies = 60
 
 // Every combination of these parts of the proportional, integral and derivative dials. A part may
 // hold 0 only by itself.
-internal data Block {
-  proportional: Dial,
-  integral: Dial,
-  derivative: Dial,
-  derivative_effect: F64 = F64.infinity(),  // If it's been measured, it caps that part's reach.
-}
+internal data Block { proportional: Dial, integral: Dial, derivative: Dial }
 
-fn Block.part(self, action: Action) -> edit Dial {
+internal fn Block.part(self, action: Action) -> edit Dial {
   match action {
     :proportional => @proportional
     :integral => @integral
@@ -23,61 +14,15 @@ fn Block.part(self, action: Action) -> edit Dial {
   }
 }
 
-// How far the logarithm of a part's value can be from that of its center.
-fn reach_of(part: Dial) -> F64 {
-  if part.lowest == part.highest { 0.0 } else { (F64(part.highest) / F64(part.lowest)).ln() / 2.0 }
-}
-
 // The value in a part's middle, by ratio. It's never an end, unless there's nothing between them.
-fn middle_of(part: Dial) -> Value {
+internal fn middle_of(part: Dial) -> Value {
   if part.last_position() < 2 { return part.lowest }
   position = ((F64(part.lowest) * F64(part.highest)).sqrt() - F64(part.lowest)) / F64(part.step)
   part.value_at(position.round().to_int_clamped(1, part.last_position() - 1))
 }
 
-// About how far any one setting moves the frequency response from the center's, as a share of the
-// gain or in radians of phase.
-internal fn Block.reach(self) -> F64 { @reaches().max() else panic("there are three parts") }
-
-fn Block.reaches(self) -> [F64; 3] {
-  [reach_of(@proportional), reach_of(@integral), min(reach_of(@derivative), @derivative_effect)]
-}
-
-// The reach that the derivative's part really has, at the frequencies where the loop's gain comes
-// near to `least_gain`. Over most of a long dial, the derivative hardly changes the response.
-internal fn Block.effect_on(
-  self,
-  controller: Controller,
-  process: Process,
-  least_gain: F64,
-) -> F64 {
-  (proportional, integral, part) = (middle_of(@proportional), middle_of(@integral), @derivative)
-  if part.lowest == part.highest { return 0.0 }
-  least = controller.transfer(Settings { proportional, integral, derivative: part.lowest })
-  most = controller.transfer(Settings { proportional, integral, derivative: part.highest })
-  (low, high) = (Loop { controller: least, process }, Loop { controller: most, process })
-
-  var omega =
-    0.1 * min(least.i * process.gain.abs(), 1.0 / (process.dead_time + process.lags.sum()))
-  var effect = 0.0
-  for _ in 0..max_frequencies {
-    (a, b) = (low.sample(omega), high.sample(omega))
-
-    // It's taken as four times as far as from the center to an end, and a filter's move counts in
-    // full. A part that's left whole gets only three samples, so it mustn't hide a rise and fall.
-    shift = (omega * most.filter).atan() - (omega * least.filter).atan()
-    change = 2.0 * max((a.gain() / b.gain()).ln().hypot(a.phase() - b.phase()), shift)
-    effect = max(effect, change * min(max(a.gain(), b.gain()) / least_gain, 1.0))
-    gain_left = max(low.max_gain_above(omega), high.max_gain_above(omega))
-    if effect > reach_of(part) or gain_left < 0.01 * least_gain { break }
-    omega *= 3.0
-  }
-
-  effect
-}
-
 // A part's ends and its middle, or all of its values if it has no more than three.
-fn samples_of(part: Dial) -> List<Value> {
+internal fn samples_of(part: Dial) -> List<Value> {
   if part.last_position() < 2 {
     ends_of(part)
   } else {
@@ -85,7 +30,11 @@ fn samples_of(part: Dial) -> List<Value> {
   }
 }
 
-fn has_gaps(part: Dial) -> Bool { part.last_position() > 2 }
+fn has_unsampled_values(part: Dial) -> Bool { part.last_position() > 2 }
+
+internal fn Block.is_all_samples(self) -> Bool {
+  not Action.all.any(action => has_unsampled_values(@part(action)))
+}
 
 fn Block.combinations(self, values_of: fn(Dial) -> List<Value>) -> List<Settings> {
   var all = List<Settings>()
@@ -99,6 +48,7 @@ fn Block.combinations(self, values_of: fn(Dial) -> List<Value>) -> List<Settings
   all
 }
 
+// The derivative changes fastest from one to the next, and the proportional setting slowest.
 internal fn Block.samples(self) -> List<Settings> { @combinations(samples_of) }
 
 // The settings that are nearest to the samples' mean by ratio, with weights that add up to 1.
@@ -121,12 +71,11 @@ fn nearest_to(wanted: F64, part: Dial) -> Value {
 
 // Takes a smooth quantity's value at each sample, and lowers it by several times as much as the
 // quantity bends there. Then straight lines between the samples stay below it all over the block.
-internal fn Block.lowered(self, values: [F64]) -> List<F64> {
+internal fn Block.lowered(self, values: [F64], reaches: Reaches) -> List<F64> {
   var lowered = copy values, stride = 1
-  reaches = @reaches()
-  for k, action in reverse Action.all {
+  for action in reverse Action.all {
     part = @part(action)
-    if has_gaps(part) {
+    if has_unsampled_values(part) {
       share = (F64(middle_of(part)) / F64(part.lowest)).ln() / (2.0 * reach_of(part))
       for at in 0..values.size {
         first = at - at / stride % 3 * stride
@@ -135,7 +84,7 @@ internal fn Block.lowered(self, values: [F64]) -> List<F64> {
 
         // A sag counts twice, since it may be a kink near one end. Three samples don't show a bend
         // that goes both ways, which grows quickly with the reach.
-        lowered[at] -= max(bend, -2.0 * bend) + reaches[k].powi(2) * rise.abs()
+        lowered[at] -= max(bend, -2.0 * bend) + reaches.of(action).powi(2) * rise.abs()
       }
     }
 
@@ -143,24 +92,6 @@ internal fn Block.lowered(self, values: [F64]) -> List<F64> {
   }
 
   lowered
-}
-
-fn span_of(values: [F64]) -> F64 {
-  (values.max() else panic("there's a sample")) - (values.min() else panic("there's a sample"))
-}
-
-// The reach that the derivative's part has, by how it changes these quantities from sample to
-// sample against how the other two parts do.
-internal fn Block.effect_in(self, courses: [List<F64>]) -> F64 {
-  (count, others) = (samples_of(@derivative).size, reach_of(@proportional) + reach_of(@integral))
-  effects = courses.flat_map(course => {
-    across = span_of(course.chunks(count).map(line => line[0]))
-    course.chunks(count).map(line => {
-      if across > 0.0 { others * span_of(line) / across } else { F64.infinity() }
-    })
-  })
-
-  effects.max() else F64.infinity()
 }
 
 fn ends_of(part: Dial) -> List<Value> {
@@ -172,18 +103,50 @@ internal fn Block.corners(self, controller: Controller) -> List<Transfer> {
   @combinations(ends_of).map(settings => controller.transfer(settings))
 }
 
+// How far the logarithm of a part's value can be from that of its center.
+internal fn reach_of(part: Dial) -> F64 {
+  if part.lowest == part.highest { 0.0 } else { (F64(part.highest) / F64(part.lowest)).ln() / 2.0 }
+}
+
+// About how far each of a block's parts moves the frequency response from the center's, as a share
+// of the gain or in radians of phase.
+internal data Reaches { proportional: F64, integral: F64, derivative: F64 }
+
+// Going by the dials alone. The derivative's often turns out to be shorter.
+internal fn Block.reaches(self) -> Reaches {
+  Reaches {
+    proportional: reach_of(@proportional),
+    integral: reach_of(@integral),
+    derivative: reach_of(@derivative),
+  }
+}
+
+fn Reaches.of(self, action: Action) -> F64 {
+  match action {
+    :proportional => @proportional
+    :integral => @integral
+    :derivative => @derivative
+  }
+}
+
+// This is the reach of the block as a whole.
+internal fn Reaches.longest(self) -> F64 { max(max(@proportional, @integral), @derivative) }
+
+internal fn Reaches.with_derivative_at_most(self, reach: F64) -> Reaches {
+  Reaches { ..self, derivative: min(@derivative, reach) }
+}
+
 // Cuts the part with the longest reach. The halves of a long part share its middle, and so many of
 // their samples. A block that's all samples has no halves.
-internal fn Block.halves(self) -> List<Block> {
-  if not Action.all.any(action => has_gaps(@part(action))) { return [] }
-  reaches = @reaches()
-  longest = Action.all.max_by(action => (reaches[Int(action)], @part(action).last_position()))
+internal fn Block.halves(self, reaches: Reaches) -> List<Block> {
+  if @is_all_samples() { return [] }
+  longest = Action.all.max_by(action => (reaches.of(action), @part(action).last_position()))
     else panic("there are three parts")
   part = @part(longest)
   middle = middle_of(part)
-  next = if has_gaps(part) { middle } else { middle + part.step }
+  next = if has_unsampled_values(part) { middle } else { middle + part.step }
   [(part.lowest, middle), (next, part.highest)].map(((from, to)) => {
-    var half = Block { ..self, derivative_effect: F64.infinity() }
+    var half = self
     half.part(longest) = Dial.between(from, to, part.step) else panic("both ends are on the dial")
     half
   })

@@ -1,10 +1,9 @@
-import ../controller { Derivative }
 import ../number { Number }
-import ../testing/samples { condition, entry, pi_machine }
+import ../testing/samples { entry }
 
 // The different samples of the blocks that have no halves, in order.
 fn singles(block: Block) -> List<(Number, Number, Number)> {
-  halves = block.halves()
+  halves = block.halves(block.reaches())
   if halves.is_empty() {
     return block.samples().map(each => (each.proportional, each.integral, each.derivative))
   }
@@ -36,25 +35,6 @@ test "the finest steps at the top of a range can be halved too" {
   }).size == 9
 }
 
-test "a derivative that's far too short or too long to matter isn't halved" {
-  var machine = pi_machine([condition("a", 1.0, [100.0, 10.0], 5.0)])
-  (from, to, cut) = each(
-    (Value(0.000001), Value(0.001), Action.proportional),
-    (Value(1), Value(100), Action.derivative),
-    (Value(1_000_000), Value(1_000_000_000), Action.proportional),
-  )
-  derivative = entry(:tv, from, to, 0.000001)
-  machine.controller.derivative = Derivative { entry: derivative, filter: :ratio(8.0) }
-  var block = Block {
-    proportional: entry(:kp, 1, 2, 0.1).dial,
-    integral: entry(:tn, 100, 100, 1).dial,
-    derivative: derivative.dial,
-  }
-
-  block.derivative_effect = block.effect_on(machine.controller, machine.conditions[0].process, 0.5)
-  expect block.halves()[0].part(cut) != block.part(cut)
-}
-
 const uneven = Block {
   proportional: entry(:kp, 1, 2, 1).dial,
   integral: entry(:tn, 100, 400, 1).dial,
@@ -76,18 +56,9 @@ test "a dip between samples is no deeper than their lowered values" (lowest_at: 
 
   // Each Kp is a sample, so what that adds needs no lowering.
   depth = 2.0 + 2.0.ln().powi(2) * (F64(lowest_at) / 32.0).abs()
-  for at, floor in uneven.lowered(values) { expect floor.is_near(values[at] - depth, 1e-9) }
-  expect uneven.lowered(values)[..3].any(floor => floor <= F64(kp_effect))
-}
-
-test "a derivative's effect is judged by the quantity that it changes most" {
-  block = Block {
-    proportional: entry(:kp, 1, 2, 1).dial,
-    integral: entry(:tn, 9, 9, 1).dial,
-    derivative: entry(:tv, 1, 2, 1).dial,
+  for at, floor in uneven.lowered(values, uneven.reaches()) {
+    expect floor.is_near(values[at] - depth, 1e-9)
   }
 
-  effect = block.effect_in([[0.0, 0.0, 5.0, 5.0], [0.0, 0.01, 1.0, 1.1]])
-  expect effect.is_near(0.1 * block.reach(), 1e-9)
-  expect block.effect_in([[0.0, 1.0, 0.0, 1.0]]) == F64.infinity()
+  expect uneven.lowered(values, uneven.reaches())[..3].any(floor => floor <= F64(kp_effect))
 }

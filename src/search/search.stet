@@ -9,7 +9,9 @@ import ../dial { Dial, Value }
 import ../machine { Machine }
 import ../verdict { Approved }
 import ./blend
-import ./blocks { Block }
+import ./blocks { Block, Reaches }
+import ./derivative_reach
+import ./symptom { Course }
 import ./trials { Trial, Trials }
 
 // The search may ignore an improvement by less than this share.
@@ -86,34 +88,36 @@ fn Search.climb(edit self, start: Settings) {
 
 // What's known of a block. Each list of numbers has one for each of its samples.
 type Evidence {
+  block: Block,
+  reaches: Reaches,
   made: List<Trial> = [],
-  courses: List<List<F64>> = [],
+  courses: List<Course> = [],
   floors: List<List<F64>> = [],  // Between the samples too, nothing is of use where one is above 0.
 }
 
 // Makes a trial of all of a block's samples. Returns true if that alone rules the block out.
-fn Evidence.add(edit self, edit trials: Trials, trial: Trial, block: Block) -> Bool {
-  courses = trials.courses(trial, block) else return true
+fn Evidence.add(edit self, edit trials: Trials, trial: Trial) -> Bool {
+  courses = trials.courses(trial, @block, @reaches.longest()) else return true
   @made.push(trial)
-  @floors += courses.map(course => block.lowered(course))
+  @floors += courses.map(course => @block.lowered(course, @reaches))
   @courses += courses
   @floors.any(floor => floor.all(excess => excess > 0.0))
 }
 
 // Tries a block's samples and its likeliest settings. Returns none if no more of it can beat the
 // best.
-fn Search.explore(edit self, block: Block) -> Evidence? {
+fn Search.explore(edit self, block: Block, reaches: Reaches) -> Evidence? {
   samples = block.samples()
   strengths = samples.map(sample => @strength(sample))
 
   // To save time, a trial is only made if a sample fails it, and none that was made before.
-  var evidence = Evidence {}
+  var evidence = Evidence { block, reaches }
   for at in List.filled_by(samples.size, k => k).sorted_by(k => -strengths[k]) {
     if strengths[at] < @target() { break }
     if evidence.courses.any(course => course[at] > 0.0) { continue }
     @climb(samples[at])
     trial = @trials.any_failed(samples[at]) else continue
-    if evidence.add(edit @trials, trial, block) { return none }
+    if evidence.add(edit @trials, trial) { return none }
   }
 
   target = @target()
@@ -130,26 +134,35 @@ fn Search.explore(edit self, block: Block) -> Evidence? {
     }
 
     if evidence.made.has(trial) { return evidence }
-    if evidence.add(edit @trials, trial, block) { return none }
+    if evidence.add(edit @trials, trial) { return none }
   }
 
   none
 }
 
-// A block that's yet to be tried, with the strength of its strongest settings, and the reach of the
-// block that it's a half of.
-data Lead { strength: F64, reach: F64, block: Block }
+// Returns the reaches by which to halve a block, or none if it's ruled out.
+fn Search.try_block(edit self, block: Block) -> Reaches? {
+  reaches = @trials.predicted_reaches(block)
+  is_worth_sampling = reaches.longest() < max_reach or block.is_all_samples()
+  if not is_worth_sampling { return reaches }
+  evidence = try @explore(block, reaches)
+  reaches.with_derivative_at_most(derivative_reach.observed(block, evidence.courses))
+}
+
+// A block that's yet to be tried, with the strength of its strongest settings. Its own reach isn't
+// measured until then, so it goes by that of the block that it's a half of.
+data Lead { block: Block, strength: F64, parent_reach: F64 }
 
 // Returns none if all of the block is too noisy.
-fn Search.lead(self, block: Block, reach: F64) -> Lead? {
+fn Search.lead(self, block: Block, parent_reach: F64) -> Lead? {
   corners = block.corners(@machine.controller)
   if not corners.any(corner => @machine.allows_noise_of(corner)) { return none }
-  Lead { strength: try corners.map(corner => corner.i).max(), reach, block }
+  Lead { block, strength: try corners.map(corner => corner.i).max(), parent_reach }
 }
 
 // Blocks come later for each hundred times that they're smaller, so that a region that nearly
 // passes can't hold up all the others.
-fn Lead.rank(self) -> (F64, F64) { (min((@reach.log10() / 2.0).ceil(), 0.0), @strength) }
+fn Lead.rank(self) -> (F64, F64) { (min((@parent_reach.log10() / 2.0).ceil(), 0.0), @strength) }
 
 fn comes_first(a: Lead, b: Lead) -> Bool { a.rank() > b.rank() }
 
@@ -166,17 +179,12 @@ fn Search.try_blocks(edit self, derivatives: Dial) {
   var leads = Heap.of([first], comes_first)
   @small_blocks = 0
   while @small_blocks < max_small_blocks {
-    Lead { strength, reach, block: next } = leads.pop(comes_first) else return
+    Lead { block, strength, parent_reach } = leads.pop(comes_first) else return
     if strength < @target() { continue }
-    if reach < small_reach { @small_blocks += 1 }
-    var block = Block { ..next, derivative_effect: @trials.derivative_effect(next) }
-    if block.reach() < max_reach or block.halves().is_empty() {
-      evidence = @explore(block) else continue
-      block.derivative_effect = min(block.derivative_effect, block.effect_in(evidence.courses))
-    }
-
-    for half in block.halves() {
-      if @lead(half, block.reach()) is some(lead) { leads.push(lead, comes_first) }
+    if parent_reach < small_reach { @small_blocks += 1 }
+    reaches = @try_block(block) else continue
+    for half in block.halves(reaches) {
+      if @lead(half, reaches.longest()) is some(lead) { leads.push(lead, comes_first) }
     }
   }
 }

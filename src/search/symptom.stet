@@ -21,6 +21,9 @@ internal type Kind =
 // Settings fail if the excess is above 0. The place is a time, or the logarithm of a frequency.
 internal data Symptom { kind: Kind, place: F64 = 0.0, excess: F64 }
 
+// One symptom's excess at each of a block's samples.
+internal type Course = List<F64>
+
 // A failure that has no measure, such as being unstable.
 internal const failure = Symptom { kind: :other, excess: 1.0 }
 
@@ -53,9 +56,9 @@ fn Symptom.among(self, own: [Symptom], others: [Symptom]) -> F64 {
 }
 
 // Takes the symptoms of several samples of similar settings. Each that fails, and is the worst or
-// the first of its kind in its sample, has a course: its excess in every sample.
-internal fn courses(samples: [List<Symptom>]) -> List<List<F64>> {
-  var found = List<List<F64>>()
+// the first of its kind in its sample, has a course.
+internal fn courses(samples: [List<Symptom>]) -> List<Course> {
+  var found = List<Course>()
   for at, symptoms in samples {
     for each in symptoms {
       if each.excess <= 0.0 or found.any(course => course[at] == each.excess) { continue }

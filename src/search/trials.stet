@@ -4,10 +4,11 @@ import ../machine { Machine }
 import ../margins
 import ../nyquist { Zone }
 import ../verdict { Fault }
-import ./blocks { Block }
+import ./blocks { Block, Reaches }
+import ./derivative_reach
 import ./load_symptoms
 import ./margin_symptoms
-import ./symptom { Symptom }
+import ./symptom { Course, Symptom }
 
 // Only this many conditions are asked for their symptoms, so that thousands take little longer.
 const prime_suspect_count = 8
@@ -45,12 +46,17 @@ fn Trials.accuse(edit self, condition: Size) {
   @suspects[..rank + 1].rotate_right(1)
 }
 
-internal fn Trials.derivative_effect(self, block: Block) -> F64 {
-  effects = @prime_suspects().map(at => {
-    block.effect_on(@machine.controller, @machine.conditions[at].process, @zone.min_gain())
-  })
+// A block's reaches before any trial, in the prime suspect where its derivative matters most.
+internal fn Trials.predicted_reaches(self, block: Block) -> Reaches {
+  most = @prime_suspects()
+      .map(at => {
+        process = @machine.conditions[at].process
+        derivative_reach.predicted(block, @machine.controller, process, @zone.min_gain())
+      })
+      .max()
+    else panic("a machine has a condition")
 
-  effects.max() else panic("a machine has a condition")
+  block.reaches().with_derivative_at_most(most)
 }
 
 fn Trials.examine(self, trial: Trial, settings: Settings) -> List<Symptom> {
@@ -83,13 +89,13 @@ fn Trials.symptoms(edit self, trial: Trial, settings: Settings) -> List<Symptom>
 
 // For each symptom by which some of a block's samples fail the trial, its excess in all of them.
 // Returns none if they all fail by so much that the rest of the block has to.
-internal fn Trials.courses(edit self, trial: Trial, block: Block) -> List<List<F64>>? {
+internal fn Trials.courses(edit self, trial: Trial, block: Block, reach: F64) -> List<Course>? {
   samples = block.samples().map(sample => @symptoms(trial, sample))
 
   // Against a tight tolerance, a response's excess can be far steeper than a margin's. So its size
   // only counts next to a loop that's barely stable, where every response rings.
   can_tell = trial is :margins(_) or samples.any(each => each.has(symptom.failure))
-  if can_tell and symptom.all_exceed(samples, max_slope * block.reach()) { return none }
+  if can_tell and symptom.all_exceed(samples, max_slope * reach) { return none }
   symptom.courses(samples)
 }
 
