@@ -30,7 +30,7 @@ internal fn samples_of(part: Dial) -> List<Value> {
   }
 }
 
-fn has_unsampled_values(part: Dial) -> Bool { part.last_position() > 2 }
+internal fn has_unsampled_values(part: Dial) -> Bool { part.last_position() > 2 }
 
 internal fn Block.is_all_samples(self) -> Bool {
   not Action.all.any(action => has_unsampled_values(@part(action)))
@@ -69,31 +69,6 @@ fn nearest_to(wanted: F64, part: Dial) -> Value {
   part.value_at(position.round().to_int_clamped(0, part.last_position()))
 }
 
-// Takes a smooth quantity's value at each sample, and lowers it by several times as much as the
-// quantity bends there. Then straight lines between the samples stay below it all over the block.
-internal fn Block.lowered(self, values: [F64], reaches: Reaches) -> List<F64> {
-  var lowered = copy values, stride = 1
-  for action in reverse Action.all {
-    part = @part(action)
-    if has_unsampled_values(part) {
-      share = (F64(middle_of(part)) / F64(part.lowest)).ln() / (2.0 * reach_of(part))
-      for at in 0..values.size {
-        first = at - at / stride % 3 * stride
-        rise = values[first + 2 * stride] - values[first]
-        bend = values[first + stride] - values[first] - share * rise
-
-        // A sag counts twice, since it may be a kink near one end. Three samples don't show a bend
-        // that goes both ways, which grows quickly with the reach.
-        lowered[at] -= max(bend, -2.0 * bend) + reaches.of(action).powi(2) * rise.abs()
-      }
-    }
-
-    stride *= min(part.last_position() + 1, 3)
-  }
-
-  lowered
-}
-
 fn ends_of(part: Dial) -> List<Value> {
   if part.lowest == part.highest { [part.lowest] } else { [part.lowest, part.highest] }
 }
@@ -121,7 +96,7 @@ internal fn Block.reaches(self) -> Reaches {
   }
 }
 
-fn Reaches.of(self, action: Action) -> F64 {
+internal fn Reaches.of(self, action: Action) -> F64 {
   match action {
     :proportional => @proportional
     :integral => @integral

@@ -35,7 +35,7 @@ test "the finest steps at the top of a range can be halved too" {
   }).size == 9
 }
 
-const uneven = Block {
+internal const uneven = Block {
   proportional: entry(:kp, 1, 2, 1).dial,
   integral: entry(:tn, 100, 400, 1).dial,
   derivative: entry(:tv, 0, 0, 1).dial,
@@ -46,19 +46,4 @@ test "a block's samples are its ends and middles, and are mixed by ratio" {
     == [(1, 100), (1, 200), (1, 400), (2, 100), (2, 200), (2, 400)]
   expect uneven.mixed([0.25, 0.0, 0.0, 0.25, 0.5, 0.0])
     == Settings { proportional: 2, integral: 141 }
-}
-
-test "a dip between samples is no deeper than their lowered values" (lowest_at: i8, kp_effect: i8) {
-  values = uneven.samples().map(each => {
-    ((F64(each.integral) / 200.0).log2() - F64(lowest_at) / 128.0).powi(2)
-      + F64(each.proportional) * F64(kp_effect)
-  })
-
-  // Each Kp is a sample, so what that adds needs no lowering.
-  depth = 2.0 + 2.0.ln().powi(2) * (F64(lowest_at) / 32.0).abs()
-  for at, floor in uneven.lowered(values, uneven.reaches()) {
-    expect floor.is_near(values[at] - depth, 1e-9)
-  }
-
-  expect uneven.lowered(values, uneven.reaches())[..3].any(floor => floor <= F64(kp_effect))
 }

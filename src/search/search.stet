@@ -1,16 +1,33 @@
-// Searches the controller's entry steps for the strongest integral action.
+// Searches the controller's entry steps for the strongest integral action. All of this folder only
+// proposes settings to the final check. So a mistake here can miss good ones, but can't pass bad
+// ones.
 //
-// It divides the settings into blocks, and takes up to 27 samples of each. A block is dropped if
-// their symptoms show that all of it fails, or is no stronger than the best so far. Otherwise its
-// likeliest settings are tried, and it's halved. So it closes in on settings that pass however few
+// These are its terms, each with the modules that work it out:
+// - A *block* is every combination of a part of each dial. Its *samples* combine each part's ends
+//   and middle, so there are up to 27 (blocks).
+// - Its *reach* says how far its settings move the loop from where its center has it, and so how
+//   much can hide between the samples (blocks, derivative_reach).
+// - A *trial* holds settings against the noise limit, one condition's margins, or the limits on one
+//   condition's load step (trials).
+// - It finds *symptoms*, such as a crest of the response. Each has an *excess*, which is above 0 if
+//   it fails, and changes smoothly with the settings (symptom, margin_symptoms, load_symptoms).
+// - A *course* is one symptom's excess at each of a block's samples (symptom).
+// - A *floor* is a course that's lowered, by its bends and the block's reach, to lie below the
+//   symptom between the samples too (floors).
+//
+// The search starts with all the settings in one block, and takes the strongest blocks first. One
+// with a long reach is just halved. In any other, samples that pass raise the best so far, and
+// those that fail give courses, and so floors. Being no stronger than the best is one more floor.
+// If the floors together leave no gap, the block is dropped. Otherwise the likeliest settings in
+// the gap are tried, and it's halved. So the search closes in on settings that pass however few
 // they are, and whether their neighbors fail by being too strong or too weak.
 import ../controller { Settings }
 import ../dial { Dial, Value }
 import ../machine { Machine }
 import ../verdict { Approved }
-import ./blend
 import ./blocks { Block, Reaches }
 import ./derivative_reach
+import ./floors { Floor }
 import ./symptom { Course }
 import ./trials { Trial, Trials }
 
@@ -21,6 +38,8 @@ const resolution = 1e-4
 // comes to `resolution` where a whole ridge of settings is nearly as strong as the best.
 const finest_resolution = 1e-7
 const blocks_per_doubling = 1200
+
+// The halves of a block with less than this reach count as small.
 const small_reach = 0.01
 
 // If a whole region comes near to passing, the halving stops after this many small blocks.
@@ -28,6 +47,10 @@ const max_small_blocks = 20_000
 
 // Samples say too little about a block with a longer reach, so that's always halved.
 const max_reach = 0.55
+
+// Blocks come later for each so many powers of 10 that they're smaller, so that a region that
+// nearly passes can't hold up all the others.
+const decades_per_tier = 2.0
 
 type Search {
   machine: read Machine,
@@ -86,20 +109,20 @@ fn Search.climb(edit self, start: Settings) {
   }
 }
 
-// What's known of a block. Each list of numbers has one for each of its samples.
+// What's known of a block, from the trials that have been made of all its samples.
 type Evidence {
   block: Block,
   reaches: Reaches,
   made: List<Trial> = [],
   courses: List<Course> = [],
-  floors: List<List<F64>> = [],  // Between the samples too, nothing is of use where one is above 0.
+  floors: List<Floor> = [],
 }
 
 // Makes a trial of all of a block's samples. Returns true if that alone rules the block out.
 fn Evidence.add(edit self, edit trials: Trials, trial: Trial) -> Bool {
   courses = trials.courses(trial, @block, @reaches.longest()) else return true
   @made.push(trial)
-  @floors += courses.map(course => @block.lowered(course, @reaches))
+  @floors += courses.map(course => floors.under(course, @block, @reaches))
   @courses += courses
   @floors.any(floor => floor.all(excess => excess > 0.0))
 }
@@ -120,13 +143,14 @@ fn Search.explore(edit self, block: Block, reaches: Reaches) -> Evidence? {
     if evidence.add(edit @trials, trial) { return none }
   }
 
+  // Falling short of the target counts like any other excess.
   target = @target()
   if target > 0.0 {
     evidence.floors.push(strengths.map(strength => (target / strength).ln()))
   }
 
   // What stops the likeliest settings may rule out the rest too.
-  while blend.likeliest_weights(evidence.floors, samples.size) is some(weights) {
+  while floors.likeliest_weights(evidence.floors, samples.size) is some(weights) {
     likeliest = block.mixed(weights)
     trial = @trials.worst_failed(likeliest) else {
       @climb(likeliest)
@@ -160,9 +184,10 @@ fn Search.lead(self, block: Block, parent_reach: F64) -> Lead? {
   Lead { block, strength: try corners.map(corner => corner.i).max(), parent_reach }
 }
 
-// Blocks come later for each hundred times that they're smaller, so that a region that nearly
-// passes can't hold up all the others.
-fn Lead.rank(self) -> (F64, F64) { (min((@parent_reach.log10() / 2.0).ceil(), 0.0), @strength) }
+// By tier, and then by strength.
+fn Lead.rank(self) -> (F64, F64) {
+  (min((@parent_reach.log10() / decades_per_tier).ceil(), 0.0), @strength)
+}
 
 fn comes_first(a: Lead, b: Lead) -> Bool { a.rank() > b.rank() }
 

@@ -1,3 +1,18 @@
+import ./blocks { uneven }
+
+test "a dip between samples is no deeper than their lowered values" (lowest_at: i8, kp_effect: i8) {
+  course = uneven.samples().map(each => {
+    ((F64(each.integral) / 200.0).log2() - F64(lowest_at) / 128.0).powi(2)
+      + F64(each.proportional) * F64(kp_effect)
+  })
+
+  // Each Kp is a sample, so what that adds needs no lowering.
+  depth = 2.0 + 2.0.ln().powi(2) * (F64(lowest_at) / 32.0).abs()
+  floor = under(course, uneven, uneven.reaches())
+  for at, value in floor { expect value.is_near(course[at] - depth, 1e-9) }
+  expect floor[..3].any(value => value <= F64(kp_effect))
+}
+
 fn mean(row: [F64], weights: [F64]) -> F64 {
   List.filled_by(row.size, at => row[at] * weights[at]).sum()
 }
