@@ -19,6 +19,9 @@ const least_margin_share = 0.25
 // A sweep gives up on a curve that runs along the zone's disk, even about this far outside it.
 const max_sweep_error = 1e-4
 
+// The clearance is made a little wider than was just needed, so that it seldom has to grow again.
+const clearance_factor = 1.1
+
 // The excess of a margin changes by far less than this many times a block's reach.
 const max_slope = 8.0
 
@@ -140,27 +143,40 @@ internal fn Trials.passes(edit self, settings: Settings) -> Bool {
   for at in copy @suspects {
     fault = verdict.fault(machine, machine.conditions[at], transfer) else continue
     @accuse(at)
-    if @any_failed(settings) is none { @learn(at, settings, fault) }
+    if @any_failed(settings) is none {
+      // No symptom showed this fault.
+      symptoms = @symptoms(:margins(at), settings)
+      if @clearance_to_show(fault, symptoms) is some(clearance) { @set_clearance(clearance) }
+      @remember_as_failed(:margins(at), settings, symptoms)
+    }
+
     return false
   }
 
   true
 }
 
-// Takes note of a fault that no symptom showed.
-fn Trials.learn(edit self, condition: Size, settings: Settings, fault: Fault) {
-  symptoms = @symptoms(:margins(condition), settings)
+// A sweep may have failed the sensitivity of a curve that's just outside the disk. If so, this
+// returns a clearance with which the symptoms show that, for these settings and for their
+// neighbors.
+fn Trials.clearance_to_show(self, fault: Fault, symptoms: [Symptom]) -> F64? {
+  :short_of(missed, _) = fault else return none
+  if not missed.any(required => required.margin is :sensitivity) { return none }
   spare = -symptom.worst_excess(symptoms.filter(each => each.kind is :approach))
+  clearance = clearance_factor * (@clearance + spare)
 
-  // It's a little more than these settings need, and has to keep the disk clear of the origin.
-  clearance = 1.1 * (@clearance + spare)
-  if fault is :short_of(missed, _)
-      and missed.any(required => required.margin is :sensitivity)
-      and spare < max_sweep_error
-      and clearance < (1.0 - @zone.radius) / 2.0 {
-    @clearance = clearance
-    @seen.retain((key, _) => key.0 is not :margins(_))
-  }
+  // The disk has to stay well clear of the origin, where the curve ends.
+  max_clearance = (1.0 - @zone.radius) / 2.0
+  if spare < max_sweep_error and clearance < max_clearance { clearance } else { none }
+}
 
-  @seen[(Trial.margins(condition), settings)] = symptoms + [symptom.failure]
+// The margins' symptoms depend on the clearance, so those that were seen are out of date.
+fn Trials.set_clearance(edit self, clearance: F64) {
+  @clearance = clearance
+  @seen.retain((key, _) => key.0 is not :margins(_))
+}
+
+// This keeps the search from proposing the same settings again.
+fn Trials.remember_as_failed(edit self, trial: Trial, settings: Settings, symptoms: [Symptom]) {
+  @seen[(trial, settings)] = copy symptoms + [symptom.failure]
 }
