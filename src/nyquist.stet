@@ -63,13 +63,13 @@ fn Zone.is_hit_by(self, band: Bounds, low: Sample, high: Sample) -> Bool {
     or distance(high.gain(), high.gain(), angle) < @radius
 }
 
-// A sample below which the integral action keeps the curve beyond the zone.
-pub fn first_sample(circuit: Loop, zone: Zone) -> Sample? {
-  var omega = circuit.controller.i * circuit.process.gain.abs() / zone.max_gain()
+// A sample below which the integral action keeps the loop's gain above this one.
+pub fn first_sample(circuit: Loop, gain: F64) -> Sample? {
+  var omega = circuit.controller.i * circuit.process.gain.abs() / gain
   while 0.0 < omega < F64.infinity() {
     omega /= 2.0
     sample = circuit.sample(omega)
-    if circuit.min_gain_below(sample) > zone.max_gain() { return sample }
+    if circuit.min_gain_below(sample) > gain { return sample }
   }
 
   none
@@ -78,7 +78,7 @@ pub fn first_sample(circuit: Loop, zone: Zone) -> Sample? {
 // Returns how often the curve goes clockwise around -1 as the frequency rises from 0, or none
 // unless it's shown to stay out of the zone at every frequency.
 pub fn sweep(circuit: Loop, zone: Zone) -> Int? {
-  var low = try first_sample(circuit, zone)
+  var low = try first_sample(circuit, zone.max_gain())
   var windings = turns(low), width = 1.0
   for _ in 0..max_bands {
     if circuit.max_gain_above(low.omega) < zone.min_gain() { return windings.to_int() }

@@ -5,25 +5,53 @@ import ../frequency_response { Loop, Sample }
 import ../nyquist { Zone }
 import ./symptom { Kind, Symptom }
 
+// A walk covers gains this many times beyond the zone's, so that a symptom is seen before it fails.
+const lookout_factor = 2.0
+
+// It ends after this many turns. Later ones have less gain, unless there's a hump.
+const max_turns = 2.0
+
 // From one sample to the next, the frequency grows by at most this share, and the phase changes by
 // at most this many radians.
 const max_stride = 0.15
+
+// A stride that had to be halved grows back slowly, so that few samples are taken in vain.
+const stride_growth = 1.1
+
+// The best settings' curve often runs along the disk's edge, with two shallow dips. So strides are
+// shorter within this distance of it.
+const edge_width = 0.01
 const edge_stride = 0.03
 
-// The samples from `start` on, for two turns or until the gain stays below `least_gain`.
+// A crossing is narrowed to far less than the search can resolve, which takes only a few steps.
+const crossing_precision = 1e-9
+const max_crossing_steps = 30
+
+// These sections narrow a dip some thousands of times. That's enough, since its bottom is flat.
+const golden_section = 0.382
+const section_count = 18
+
+// At this many times the filter's frequency, the gain has long stopped rising.
+const far_above_filter = 1e3
+
+// A hump's top only shows once there are samples beyond it. So they go on for this factor in
+// frequency, after the gain has become too small to matter.
+const hump_overrun = 4.0
+
+// The samples from `start` on, for `max_turns` or until the gain stays below `least_gain`.
 fn walk(circuit: Loop, start: Sample, least_gain: F64, radius: F64) -> List<Sample> {
   var samples: List<Sample> = [start], low = start, stride = max_stride
-  while low.phase() > start.phase() - 2.0 * tau and circuit.max_gain_above(low.omega) > least_gain {
+  while low.phase() > start.phase() - max_turns * tau
+      and circuit.max_gain_above(low.omega) > least_gain {
     high = circuit.sample(low.omega * (1.0 + stride))
     if high.omega == low.omega { break }
     if (high.phase() - low.phase()).abs() > max_stride {
       stride /= 2.0
     } else {
       samples.push(high)
-
-      // The best settings' curve often runs along the disk's edge, with two shallow dips.
-      is_at_edge = (distance(high) - radius).abs() < 0.01
-      (low, stride) = (high, min(stride * 1.1, if is_at_edge { edge_stride } else { max_stride }))
+      low = high
+      is_at_edge = (distance(high) - radius).abs() < edge_width
+      stride = min(stride * stride_growth, if is_at_edge { edge_stride } else { max_stride })
     }
   }
 
@@ -33,8 +61,8 @@ fn walk(circuit: Loop, start: Sample, least_gain: F64, radius: F64) -> List<Samp
 // The sample between two others at which `level` is 0, by the Illinois rule.
 fn crossing(circuit: Loop, from: Sample, to: Sample, level: fn(Sample) -> F64) -> Sample {
   var far = from.omega, far_level = level(from), near = to
-  for _ in 0..30 {
-    if level(near).abs() < 1e-9 { break }
+  for _ in 0..max_crossing_steps {
+    if level(near).abs() < crossing_precision { break }
     next = circuit.sample(near.omega + (far - near.omega) * level(near) / (level(near) - far_level))
     if level(next) * level(near) < 0.0 {
       (far, far_level) = (near.omega, level(near))
@@ -51,9 +79,9 @@ fn crossing(circuit: Loop, from: Sample, to: Sample, level: fn(Sample) -> F64) -
 // The sample with the least `level`, by golden sections. The middle one of three has to be lowest.
 fn bottom(circuit: Loop, three: [Sample], level: fn(Sample) -> F64) -> Sample {
   var low = three[0].omega, high = three[2].omega, best = three[1], least = level(best)
-  for _ in 0..18 {
+  for _ in 0..section_count {
     far = if high - best.omega > best.omega - low { high } else { low }
-    var other = circuit.sample(best.omega + 0.382 * (far - best.omega))
+    var other = circuit.sample(best.omega + golden_section * (far - best.omega))
     value = level(other)
     if value < least { (best, other, least) = (other, best, value) }
     if other.omega > best.omega { high = other.omega } else { low = other.omega }
@@ -86,10 +114,9 @@ fn before_hump(circuit: Loop, last: Sample, least_gain: F64) -> Sample? {
   if circuit.controller.d == 0.0 or circuit.process.dead_time == 0.0 { return none }
   if circuit.max_gain_above(last.omega) <= least_gain { return none }
 
-  // Far above the filter's frequency, the gain has stopped rising.
   var octaves: List<Sample> = [circuit.sample(last.omega / 2.0)], omega = last.omega
-  while omega * circuit.controller.filter < 1e3
-      and circuit.max_gain_above(omega / 4.0) > least_gain {
+  while omega * circuit.controller.filter < far_above_filter
+      and circuit.max_gain_above(omega / hump_overrun) > least_gain {
     octaves.push(circuit.sample(omega))
     omega *= 2.0
   }
@@ -178,13 +205,13 @@ internal fn symptoms(circuit: Loop, zone: Zone) -> List<Symptom> {
     sign = -1.0
   }
 
-  // It looks well beyond the zone, so that a symptom is seen before it fails.
-  wide = Zone { gain_factor: 2.0 / zone.min_gain() }
-  first = nyquist.first_sample(circuit, wide) else return found
-  samples = walk(circuit, first, wide.min_gain(), zone.radius)
+  most_gain = lookout_factor / zone.min_gain()
+  least_gain = 1.0 / most_gain
+  first = nyquist.first_sample(circuit, most_gain) else return found
+  samples = walk(circuit, first, least_gain, zone.radius)
   found += symptoms_along(circuit, samples, zone, sign)
-  if before_hump(circuit, samples[samples.size - 1], wide.min_gain()) is some(start) {
-    found += symptoms_along(circuit, walk(circuit, start, wide.min_gain(), zone.radius), zone, sign)
+  if before_hump(circuit, samples[samples.size - 1], least_gain) is some(start) {
+    found += symptoms_along(circuit, walk(circuit, start, least_gain, zone.radius), zone, sign)
   }
 
   // With no lag, the curve ends in a circle.
