@@ -10,36 +10,9 @@ import ./margins { Margin }
 import ./number { Mark }
 import ./nyquist
 import ./obstacles
+import ./rounding { as_given, as_read, rounded, three_digits }
 import ./search/search
 import ./verdict { Approved, Fault }
-
-// Fifteen digits hold any number in a file. They hide the rounding that makes 1.1 min a hair over
-// 66 s.
-fn as_given(value: F64, mark: Mark) -> Text {
-  (digits, exponent) = value.decimal_digits() else panic("a file's numbers are finite")
-  extra = max("{digits}".size - 15, 0)
-  kept = digits.mul_div(1, 10.pow(extra), :half_even) else panic("it only gets smaller")
-  F64.from_decimal(kept, exponent + extra).without_exponent().replace(".", mark.symbol)
-}
-
-fn rounded(value: F64, places: Size, mark: Mark) -> Text {
-  value.to_fixed(places).replace(".", mark.symbol)
-}
-
-// Rounds up to three significant digits.
-fn three_digits(value: F64, mark: Mark) -> Text {
-  if value == 0.0 { return "0" }
-  var exponent = (value.log10().floor().to_int() else panic("a figure is finite")) - 2
-  var digits =
-    (value / F64.from_decimal(1, exponent)).ceil().to_int() else panic("it has three digits")
-  if digits == 1000 { (digits, exponent) = (100, exponent + 1) }
-  if exponent >= 0 { return "{digits}{"0".repeat(exponent)}" }
-  rounded(F64.from_decimal(digits, exponent), -exponent, mark)
-}
-
-fn as_read(digits: Str, mark: Mark) -> F64 {
-  digits.replace(mark.symbol, ".").to_float() else panic("it was written from a number")
-}
 
 // A figure that passes is shown as its margin or limit, if it was rounded past that. Otherwise this
 // returns none. It compares what's printed, since 4.1 min is a hair under 246 s.
@@ -162,10 +135,10 @@ fn disturbance_table(machine: Machine, given: Disturbance, transfer: Transfer) -
 }
 
 fn noise_line(machine: Machine, transfer: Transfer) -> Text {
-  gain = transfer.noise_gain()
-  shown = rounded(gain, if gain < 0.01 { 6 } else if gain < 1.0 { 4 } else { 2 }, machine.mark)
+  shown = rounding.by_size(transfer.noise_gain(), machine.mark)
+  limit = rounding.as_given(machine.max_noise_gain, machine.mark)
   relation = if machine.allows_noise_of(transfer) { "within" } else { "above" }
-  "The noise gain is {shown}, {relation} the limit of {as_given(machine.max_noise_gain, machine.mark)}.\n"
+  "The noise gain is {shown}, {relation} the limit of {limit}.\n"
 }
 
 fn describe(fault: Fault) -> Text {
@@ -200,7 +173,7 @@ fn evaluation(machine: Machine, settings: Settings) -> Text {
 fn obstacle_lines(approved: Approved) -> Text {
   machine = approved.machine
   limiting = obstacles.limiting_condition(approved)
-  percent = rounded((limiting.growth * 1000.0).ceil() / 10.0, 1, machine.mark)
+  percent = rounding.in_percent(limiting.growth, machine.mark)
   var lines = "Limiting condition: {name_of(limiting.failure.condition)}\n"
   lines.add("  With {percent} % more integral action, it {describe(limiting.failure.fault)}.\n")
   for entry in machine.controller.entries() {
