@@ -1,27 +1,13 @@
 // What the technician reads.
 import printf
-import unicode
 import ./cautious { Percent }
 import ./controller { Settings, Transfer }
-import ./disturbance { Figure, Load }
-import ./frequency_response { Loop }
-import ./machine { Condition, Disturbance, Machine }
-import ./margins { Margin }
-import ./number { Mark }
-import ./nyquist
+import ./machine { Condition, Machine }
 import ./obstacles
-import ./rounding { as_given, as_read, rounded, three_digits }
+import ./rounding
 import ./search/search
 import ./verdict { Approved, Fault }
-
-// A figure that passes is shown as its margin or limit, if it was rounded past that. Otherwise this
-// returns none. It compares what's printed, since 4.1 min is a hair under 246 s.
-fn stand_in(shown: Str, bound: F64, mark: Mark, is_upper: Bool) -> Text? {
-  given = as_given(bound, mark)
-  excess = as_read(shown, mark) - as_read(given, mark)
-  is_past = if is_upper { excess > 0.0 } else { excess < 0.0 }
-  if is_past { given } else { none }
-}
+import ./tables
 
 fn name_of(condition: Condition) -> Text { printf.replace_control_chars(condition.name) }
 
@@ -39,99 +25,6 @@ fn settings_lines(machine: Machine, settings: Settings) -> Text {
 fn action_line(machine: Machine) -> Text {
   change = if machine.conditions[0].process.gain > 0.0 { "fall" } else { "rise" }
   "  The form is {machine.controller.form.name}, and the output must {change} as the measurement rises.\n"
-}
-
-fn required_cell(machine: Machine, margin: Margin) -> Text {
-  required = machine.margins.first_where(each => each.margin == margin) else return "-"
-  relation = if margin is :sensitivity { "<=" } else { ">=" }
-  "{relation} {as_given(required.value, machine.mark)}{margin.unit}"
-}
-
-fn measured_cell(machine: Machine, circuit: Loop, margin: Margin) -> Text {
-  mark = machine.mark
-  if nyquist.stability(circuit) is not :stable { return "-" }
-
-  // A stable loop keeps the worst gain and phase margins, so only a sensitivity can be worse.
-  value =
-    margins.measure(circuit, margin) else return "> {rounded(margin.worst, margin.places, mark)}"
-  shown = rounded(value, margin.places, mark)
-  if machine.margins.first_where(each => each.margin == margin) is some(required)
-      and stand_in(shown, required.value, mark, is_upper: margin is :sensitivity) is some(digits)
-      and margins.keeps(circuit, required) {
-    return "{digits}{margin.unit}"
-  }
-
-  is_off_scale = margin is :gain and value == margin.best
-  "{if is_off_scale { "> " } else { "" }}{shown}{margin.unit}"
-}
-
-fn margins_table(machine: Machine, transfer: Transfer) -> Text {
-  var heading: List<Text> = ["condition", "loop"], required: List<Text> = ["(required)", "stable"]
-  for margin in Margin.all {
-    heading.push(margin.label)
-    required.push(required_cell(machine, margin))
-  }
-
-  var rows: List<List<Text>> = [heading, required]
-  for condition in machine.conditions {
-    circuit = condition.under(transfer)
-    stability = match nyquist.stability(circuit) {
-      :stable => "stable"
-      :unstable(_) => "unstable"
-      :inconclusive => "inconclusive"
-    }
-
-    var row: List<Text> = [condition.name, stability]
-    for margin in Margin.all { row.push(measured_cell(machine, circuit, margin)) }
-
-    rows.push(row)
-  }
-
-  unicode.format_table(rows, [:left, :left, :right, :right, :right])
-}
-
-fn allowed_cell(machine: Machine, figure: Figure) -> Text {
-  allowed = machine.load_limits().first_where(each => each.figure == figure) else return "-"
-  "<= {as_given(allowed.value, machine.mark)}{figure.unit}"
-}
-
-fn figure_cells(machine: Machine, circuit: Loop, load: Load) -> List<Text> {
-  mark = machine.mark
-  if nyquist.stability(circuit) is not :stable { return Figure.all.map(_ => Text("-")) }
-  figures = disturbance.measure(circuit, load) else return Figure.all.map(_ => Text("inconclusive"))
-  Figure.all.map(figure => {
-    value = figures.of(figure)
-    shown = if figure is :swing_back {
-      rounded(value.ceil(), 0, mark)
-    } else {
-      three_digits(value, mark)
-    }
-
-    if machine.load_limits().first_where(each => each.figure == figure) is some(allowed)
-        and stand_in(shown, allowed.value, mark, is_upper: true) is some(digits)
-        and value <= allowed.value {
-      return "{digits}{figure.unit}"
-    }
-
-    "{shown}{figure.unit}"
-  })
-}
-
-fn disturbance_table(machine: Machine, given: Disturbance, transfer: Transfer) -> Text {
-  var heading: List<Text> = ["condition", "load step"], required: List<Text> = ["(required)", "-"]
-  for figure in Figure.all {
-    heading.push(figure.label)
-    required.push(allowed_cell(machine, figure))
-  }
-
-  var rows: List<List<Text>> = [heading, required]
-  for condition in machine.conditions {
-    load = given.load_in(condition)
-    start: List<Text> = [condition.name, "{as_given(load.step, machine.mark)} %"]
-    rows.push(start + figure_cells(machine, condition.under(transfer), load))
-  }
-
-  unicode.format_table(rows, [:left, :right, :right, :right, :right])
 }
 
 fn noise_line(machine: Machine, transfer: Transfer) -> Text {
@@ -162,9 +55,9 @@ fn failure_lines(machine: Machine, transfer: Transfer) -> List<Text> {
 
 fn evaluation(machine: Machine, settings: Settings) -> Text {
   transfer = machine.controller.transfer(settings)
-  var text = "{margins_table(machine, transfer)}\n"
+  var text = "{tables.of_margins(machine, transfer)}\n"
   if machine.disturbance is some(given) {
-    text.add("{disturbance_table(machine, given, transfer)}\n")
+    text.add("{tables.of_load_steps(machine, given, transfer)}\n")
   }
 
   text + noise_line(machine, transfer) + failure_lines(machine, transfer).join("")
