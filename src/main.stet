@@ -48,7 +48,8 @@ fn tune(machine: Machine, options: TuneOptions) -> Answer {
   claim match search.strongest(machine) {
     some(approved) => result.has_passed
       and result.text == report.recommended(approved) + cautious_part(approved, options.cautious)
-    none => not result.has_passed and result.text == report.nothing_found(machine)
+    none => not result.has_passed
+      and result.text == report.nothing_found(machine, search.fallback(machine))
   }
 
   match search.strongest(machine) {
@@ -56,7 +57,10 @@ fn tune(machine: Machine, options: TuneOptions) -> Answer {
       text: report.recommended(approved) + cautious_part(approved, options.cautious),
       has_passed: true,
     }
-    none => Answer { text: report.nothing_found(machine), has_passed: false }
+    none => Answer {
+      text: report.nothing_found(machine, search.fallback(machine)),
+      has_passed: false,
+    }
   }
 }
 

@@ -5,9 +5,9 @@ import ./controller { Settings, Transfer }
 import ./machine { Condition, Machine }
 import ./obstacles
 import ./rounding
-import ./search/search
-import ./verdict { Approved, Fault }
+import ./search/search { Fallback }
 import ./tables
+import ./verdict { Approved, Fault }
 
 fn name_of(condition: Condition) -> Text { printf.replace_control_chars(condition.name) }
 
@@ -123,15 +123,12 @@ pub fn cautious_start(full: Approved, start: Approved?, percent: Percent) -> Tex
 }
 
 // It shows no settings, so that none can be copied by mistake.
-pub fn nothing_found(machine: Machine) -> Text {
-  if not machine.load_limits().is_empty() {
-    unlimited = machine.without_disturbance()
-    if search.strongest(unlimited) is some(strongest) {
-      return "No settings were found that pass. This is how the strongest settings that keep the margins and the noise limit do:\n\n"
-        + evaluation(machine, strongest.settings)
-    }
+pub fn nothing_found(machine: Machine, fallback: Fallback) -> Text {
+  (subject, settings) = match fallback {
+    :keeps_margins(strongest) =>
+      ("the strongest settings that keep the margins and the noise limit", strongest)
+    :weakest(weakest) => ("even the controller's weakest settings", weakest)
   }
 
-  "No settings were found that pass. This is how even the controller's weakest settings do:\n\n"
-    + evaluation(machine, machine.controller.weakest())
+  "No settings were found that pass. This is how {subject} do:\n\n{evaluation(machine, settings)}"
 }

@@ -243,3 +243,16 @@ pub fn strongest(machine: Machine) -> Approved? {
 
   verdict.approve(machine, try proposal(machine))
 }
+
+// Settings that show how far off a machine is, if none were found that pass. They're the strongest
+// that would pass without the limits on the load step, or else the controller's weakest.
+pub type Fallback = keeps_margins(Settings) | weakest(Settings)
+
+pub fn fallback(machine: Machine) -> Fallback {
+  if not machine.load_limits().is_empty() {
+    unlimited = machine.without_disturbance()
+    if strongest(unlimited) is some(approved) { return :keeps_margins(approved.settings) }
+  }
+
+  :weakest(machine.controller.weakest())
+}
