@@ -1,7 +1,8 @@
 // Deliberately weaker settings, for a start on a running line.
-import ./controller { Controller, Entry, Settings }
+import ./controller { Controller, Entry, Settings, Symbol }
+import ./machine { Machine }
 import ./number { Number }
-import ./verdict { Approved }
+import ./verdict { Approved, Failure }
 
 // The share of the gain to start with.
 pub type Percent = Int where 1 <= it <= 99
@@ -55,17 +56,42 @@ pub fn weakened(controller: Controller, full: Settings, percent: Percent) -> Set
   }
 }
 
+// A start that's refused holds only the reason, so that its values can't be printed and copied.
+pub type Start =
+  | recommended(Approved)
+  | out_of_range(Symbol)  // The first setting that can't be keyed in.
+  | failing(List<Failure>)
+
+// Why the final check refused weakened settings.
+fn refusal(machine: Machine, settings: Settings) -> Start {
+  claim result is not :recommended(_)
+
+  for entry in machine.controller.entries() {
+    if not entry.dial.allows(settings.of(entry.symbol.action)) {
+      return :out_of_range(entry.symbol)
+    }
+  }
+
+  // Less gain never means more noise, so that can't be the reason.
+  :failing(verdict.failures(machine, machine.controller.transfer(settings)))
+}
+
 // Less gain can lose a margin, exceed a limit or even make a loop unstable. So these settings go
 // through the final check like any others. That also refuses a Kp or Ki of 0, which no dial has.
-pub fn start(full: Approved, percent: Percent) -> Approved? {
-  claim identical(
-    result,
-    verdict.approve(full.machine, weakened(full.machine.controller, full.settings, percent)),
-  )
+pub fn start(full: Approved, percent: Percent) -> Start {
+  claim match verdict.approve(
+    full.machine,
+    weakened(full.machine.controller, full.settings, percent),
+  ) {
+    some(approved) => result is :recommended(part) and identical(part, approved)
+    none => result is not :recommended(_)
+  }
 
-  claim if result is some(part) {
+  claim if result is :recommended(part) {
     are_shares(full.machine.controller, full.settings, percent, part.settings)
   }
 
-  verdict.approve(full.machine, weakened(full.machine.controller, full.settings, percent))
+  settings = weakened(full.machine.controller, full.settings, percent)
+  approved = verdict.approve(full.machine, settings) else return refusal(full.machine, settings)
+  :recommended(approved)
 }

@@ -1,12 +1,13 @@
-import ./controller { Derivative, Symbol }
+import ./controller { Derivative }
 import ./dial { Value }
 import ./disturbance { Allowed, Load }
-import ./machine { Disturbance, Machine }
+import ./machine { Disturbance }
 import ./testing/samples { condition, entry, pi_machine }
 
 fn start_of(machine: Machine, full: Settings, percent: Percent) -> Settings? {
   approved = verdict.approve(machine, full) else panic("the full settings pass")
-  start(approved, percent)?.settings
+  :recommended(part) = start(approved, percent) else return none
+  part.settings
 }
 
 fn fault_of(machine: Machine, settings: Settings) -> verdict.Fault? {

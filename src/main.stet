@@ -35,12 +35,12 @@ fn read_machine(file: cli.FileOrDash) -> Machine {
 
 fn cautious_part(approved: Approved, wanted: Percent?) -> Text {
   claim result == match wanted {
-    some(percent) => report.cautious_start(approved, cautious.start(approved, percent), percent)
+    some(percent) => report.cautious_start(cautious.start(approved, percent), percent)
     none => ""
   }
 
   percent = wanted else return ""
-  report.cautious_start(approved, cautious.start(approved, percent), percent)
+  report.cautious_start(cautious.start(approved, percent), percent)
 }
 
 fn tune(machine: Machine, options: TuneOptions) -> Answer {

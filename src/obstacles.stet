@@ -1,13 +1,11 @@
 // Finds what keeps approved settings from being stronger.
 import ./controller { Entry, Terms, Transfer }
 import ./machine { Condition, Machine }
-import ./verdict { Approved, Fault }
+import ./verdict { Approved, Failure }
 
 // A condition can fail, and then pass again with more integral action. So the action grows by at
 // most this share between tries.
 const max_stride = 0.02
-
-pub data Failure { condition: read Condition, fault: Fault }
 
 // The condition that fails first as the integral action grows, here by the share `growth`.
 pub data LimitingCondition { failure: Failure, growth: F64 }

@@ -1,13 +1,13 @@
-// What the technician reads.
+// The wording of what the technician reads.
 import printf
-import ./cautious { Percent }
+import ./cautious { Percent, Start }
 import ./controller { Settings, Transfer }
 import ./machine { Condition, Machine }
 import ./obstacles
 import ./rounding
 import ./search/search { Fallback }
 import ./tables
-import ./verdict { Approved, Fault }
+import ./verdict { Approved, Failure, Fault }
 
 fn name_of(condition: Condition) -> Text { printf.replace_control_chars(condition.name) }
 
@@ -45,12 +45,12 @@ fn describe(fault: Fault) -> Text {
   }
 }
 
-// A line for each condition that fails, in the file's order.
-fn failure_lines(machine: Machine, transfer: Transfer) -> List<Text> {
-  machine.conditions.filter_map(condition => {
-    fault = try verdict.fault(machine, condition, transfer)
-    "{name_of(condition)} {describe(fault)}.\n"
-  })
+fn describe_failure(failure: Failure) -> Text {
+  "{name_of(failure.condition)} {describe(failure.fault)}"
+}
+
+fn failure_lines(failures: [Failure], indent: Str = "") -> Text {
+  failures.map(failure => "{indent}{describe_failure(failure)}.\n").join("")
 }
 
 fn evaluation(machine: Machine, settings: Settings) -> Text {
@@ -60,7 +60,7 @@ fn evaluation(machine: Machine, settings: Settings) -> Text {
     text.add("{tables.of_load_steps(machine, given, transfer)}\n")
   }
 
-  text + noise_line(machine, transfer) + failure_lines(machine, transfer).join("")
+  text + noise_line(machine, transfer) + failure_lines(verdict.failures(machine, transfer))
 }
 
 fn obstacle_lines(approved: Approved) -> Text {
@@ -74,7 +74,7 @@ fn obstacle_lines(approved: Approved) -> Text {
     reason = match obstacle {
       :end_of_range => "it's out of range"
       :noise => "the noise gain is above its limit"
-      :failure(failure) => "{name_of(failure.condition)} {describe(failure.fault)}"
+      :failure(failure) => describe_failure(failure)
     }
 
     change = if entry.symbol.is_inverse { "lower" } else { "higher" }
@@ -98,28 +98,15 @@ pub fn failed(machine: Machine, settings: Settings) -> Text {
 
 pub fn recommended(approved: Approved) -> Text { approval("Recommended settings:", approved) }
 
-// Why the final check refused a cautious start. It shows no values, so that none can be copied.
-fn refusal_lines(machine: Machine, settings: Settings) -> List<Text> {
-  for entry in machine.controller.entries() {
-    if not entry.dial.allows(settings.of(entry.symbol.action)) {
-      return ["{entry.symbol.label} would be out of range.\n"]
-    }
-  }
-
-  // Less gain never means more noise, so that can't be the reason.
-  failure_lines(machine, machine.controller.transfer(settings))
-}
-
 // This follows the recommended settings' report.
-pub fn cautious_start(full: Approved, start: Approved?, percent: Percent) -> Text {
-  approved = start else {
-    refused = cautious.weakened(full.machine.controller, full.settings, percent)
-    return "\nNo cautious start is recommended at {percent} % of the gain.\n"
-      + refusal_lines(full.machine, refused).map(line => "  {line}").join("")
+pub fn cautious_start(start: Start, percent: Percent) -> Text {
+  refusal = "\nNo cautious start is recommended at {percent} % of the gain.\n"
+  match start {
+    :recommended(approved) => "\nRecommended for a cautious start, at {percent} % of the gain:\n"
+      + settings_lines(approved.machine, approved.settings)
+    :out_of_range(symbol) => "{refusal}  {symbol.label} would be out of range.\n"
+    :failing(failures) => refusal + failure_lines(failures, indent: "  ")
   }
-
-  "\nRecommended for a cautious start, at {percent} % of the gain:\n"
-    + settings_lines(approved.machine, approved.settings)
 }
 
 // It shows no settings, so that none can be copied by mistake.

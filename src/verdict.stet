@@ -43,6 +43,20 @@ pub fn fault(machine: Machine, condition: Condition, transfer: Transfer) -> Faul
   }
 }
 
+pub data Failure { condition: read Condition, fault: Fault }
+
+// Each condition that has a fault, in the file's order.
+pub fn failures(machine: Machine, transfer: Transfer) -> List<Failure> {
+  var found = List<Failure>()
+  for condition in machine.conditions {
+    if fault(machine, condition, transfer) is some(its_fault) {
+      found.push(Failure { condition, fault: its_fault })
+    }
+  }
+
+  found
+}
+
 spec fn is_safe(machine: Machine, settings: Settings) -> Bool {
   machine.controller.can_enter(settings)
     and machine.allows_noise_of(machine.controller.transfer(settings))
