@@ -79,10 +79,8 @@ fn refusal(machine: Machine, settings: Settings) -> Start {
 // Less gain can lose a margin, exceed a limit or even make a loop unstable. So these settings go
 // through the final check like any others. That also refuses a Kp or Ki of 0, which no dial has.
 pub fn start(full: Approved, percent: Percent) -> Start {
-  claim match verdict.approve(
-    full.machine,
-    weakened(full.machine.controller, full.settings, percent),
-  ) {
+  spec weaker = weakened(full.machine.controller, full.settings, percent)
+  claim match verdict.approve(full.machine, weaker) {
     some(approved) => result is :recommended(part) and identical(part, approved)
     none => result is not :recommended(_)
   }

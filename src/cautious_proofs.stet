@@ -80,11 +80,11 @@ pub proof fn no_action_exceeds_its_share(full: Approved, percent: Percent) {
   require full.machine.controller.has_fitting_symbols()
 
   spec controller = full.machine.controller
-  claim if cautious.start(full, percent) is :recommended(part) {
+  claim if cautious.start(full, percent) returns :recommended(part) {
     is_weak_enough(controller, part.settings, percent, full.settings)
   }
 
-  if cautious.start(full, percent) is :recommended(part) {
+  if cautious.start(full, percent) returns :recommended(part) {
     every_action_shrinks(controller, full.settings, percent, part.settings)
   }
 }
