@@ -11,8 +11,14 @@ import ./drawn_machines { DrawnMachine }
 import ./search { strength_found, strongest }
 
 // The lines of each section are separated by semicolons.
-fn machine_of(controller: Str, requirements: Str, conditions: [Str]) -> Machine {
+fn machine_of(
+  controller: Str,
+  requirements: Str,
+  conditions: [Str],
+  disturbance: Str? = none,
+) -> Machine {
   var text = "[controller];{controller};[requirements];{requirements}"
+  if disturbance is some(lines) { text.add(";[disturbance];{lines}") }
   for at, lines in conditions { text.add(";[condition {at}];{lines}") }
   machine_file.parse(text.replace(";", "\n"))
 }
@@ -215,9 +221,9 @@ test "a derivative that only helps in the middle of its range is found" {
 test "settings too near a margin for the final check give way to the next step down" {
   machine = machine_of(
     "form = parallel; Xp = 0 to 373030 step 10 K; Ki = 0 to 384.537762 step 0.000001 /s",
-    "noise gain = 8; gain margin = 1.425414; phase margin = 27.046172; recovery time = 0.560075 s;"
-      + "[disturbance]; load step = 5; tolerance = 4.471813",
+    "noise gain = 8; gain margin = 1.425414; phase margin = 27.046172; recovery time = 0.560075 s",
     ["gain = 2.979352; lags = 0.289385 s, 0.005019 s, 0.012124 s; dead time = 0.133394 s"],
+    disturbance: "load step = 5; tolerance = 4.471813",
   )
 
   expect strongest(machine)?.settings == Settings { proportional: 180, integral: 2.6779 }
@@ -242,8 +248,9 @@ test "settings that recover in time only between too slow and swinging out are f
     "form = ideal; Kp = 0 to 8.8 step 0.25; Tn = 412 to 10598 step 1000 s;"
       + "Tv = 0 to 39992 step 10 s; filter = 917.738465 s",
     "noise gain = 6.934926; gain margin = 1.205679; phase margin = 56.115913; swing back = 0.1444;"
-      + "recovery time = 54859 s; [disturbance]; load step = 1000; tolerance = 0.927926",
+      + "recovery time = 54859 s",
     ["gain = 0.076434; lags = 3506.81545 s; dead time = 10290.637415 s"],
+    disturbance: "load step = 1000; tolerance = 0.927926",
   )
 
   known = Settings { proportional: 3.25, integral: 5000, derivative: 110 }
@@ -254,9 +261,9 @@ test "settings that recover in time only between too slow and swinging out are f
 test "settings are found with a recovery time that's near the best" {
   machine = machine_of(
     "form = series; Xp = 0 to 9999 step 1 %; Tn = 0 to 9999 step 1 s; span = 100",
-    "peak sensitivity = 2; noise gain = 0,5; recovery time = {each(127, 128, 129, 130, 132, 135)} s;"
-      + "[disturbance]; load step = 5; tolerance = 0,23",
+    "peak sensitivity = 2; noise gain = 0,5; recovery time = {each(127, 128, 129, 130, 132, 135)} s",
     ["gain = 12; lags = 30 s, 0,84 s; dead time = 16 s"],
+    disturbance: "load step = 5; tolerance = 0,23",
   )
 
   expect strongest(machine)?.settings == Settings { proportional: 1218, integral: 28 }
@@ -265,9 +272,9 @@ test "settings are found with a recovery time that's near the best" {
 test "settings between a slow tail and a later crest are found" {
   machine = machine_of(
     "form = series; Kp = 0 to 550.7 step 0.1; Tn = 0 to 101 step 1 s",
-    "noise gain = 74.494355; peak sensitivity = 2.040877; recovery time = 17.88317 s;"
-      + "[disturbance]; load step = 5; tolerance = 0.007155",
+    "noise gain = 74.494355; peak sensitivity = 2.040877; recovery time = 17.88317 s",
     ["gain = 0.29895; lags = 2.265844 s, 0.703825 s; dead time = 1.171948 s"],
+    disturbance: "load step = 5; tolerance = 0.007155",
   )
 
   expect strongest(machine)?.settings == Settings { proportional: 3.9, integral: 3 }
@@ -277,8 +284,9 @@ test "the one step at which a late crest is lowest is found" {
   machine = machine_of(
     "form = series; Xp = 0 to 6100 step 100 K; repeats = 0 to 5.08 step 0.01 /s",
     "noise gain = 56; peak sensitivity = 2.226263; peak deviation = 8.63969;"
-      + "recovery time = 17.098823 s; [disturbance]; load step = 5; tolerance = 0.105211",
+      + "recovery time = 17.098823 s",
     ["gain = 17.396704; lags = 22.743313 s, 0.366405 s, 0.763376 s; dead time = 0.402653 s"],
+    disturbance: "load step = 5; tolerance = 0.105211",
   )
 
   expect strongest(machine)?.settings == Settings { proportional: 200, integral: 0.18 }
@@ -289,9 +297,9 @@ test "the one step at which a late crest is lowest is found" {
 test "settings are found for a pure dead time that mustn't swing back" {
   machine = machine_of(
     "form = series; Kp = 0 to 100 step 0,001; repeats = 0 to 300 step 1 /min",
-    "gain margin = 3; phase margin = 60; noise gain = 200; swing back = 0; recovery time = 3,7 s;"
-      + "[disturbance]; load step = 5; tolerance = 0,56",
+    "gain margin = 3; phase margin = 60; noise gain = 200; swing back = 0; recovery time = 3,7 s",
     ["gain = 14; lags = none; dead time = 0,65 s"],
+    disturbance: "load step = 5; tolerance = 0,56",
   )
 
   expect strongest(machine)?.settings == Settings { proportional: 0.013, integral: 300 }
@@ -301,9 +309,9 @@ test "the few derivatives between a margin and a limit are found" {
   machine = machine_of(
     "form = parallel; Kp = 0 to 100 step 0,1; Ki = 0 to 1000 step 0,01 /min;"
       + "Kd = 0 to 9999 step 1 s; filter = ratio 8",
-    "peak sensitivity = 1,6; noise gain = 70; swing back = 2;"
-      + "[disturbance]; load step = 5; tolerance = 0,61",
+    "peak sensitivity = 1,6; noise gain = 70; swing back = 2",
     ["gain = 11; lags = 900 s, 1400 s, 43 s, 520 s; dead time = 0 s"],
+    disturbance: "load step = 5; tolerance = 0,61",
   )
 
   found = strongest(machine)?.settings else panic("none were found")
@@ -313,9 +321,9 @@ test "the few derivatives between a margin and a limit are found" {
 test "settings are found just before a swing back sets in" {
   machine = machine_of(
     "form = series; Xp = 0 to 57059.04 step 0.001 K; Tn = 0 to 48251.468 step 0.001 s",
-    "noise gain = 97; gain margin = 3.044075; phase margin = 55.669674; swing back = 0;"
-      + "[disturbance]; load step = 5; tolerance = 0.011136",
+    "noise gain = 97; gain margin = 3.044075; phase margin = 55.669674; swing back = 0",
     ["gain = 1.160051; lags = 72.244203 s, 4.884417 s, 12.303545 s; dead time = 36.330971 s"],
+    disturbance: "load step = 5; tolerance = 0.011136",
   )
 
   known = Settings { proportional: 151.859, integral: 73.747 }
